@@ -1,0 +1,184 @@
+// Points, boxes and polygon outlines. Lengths are whole micrometers, so that a clearance test has
+// no rounding in it. As in SVG, y grows downward.
+
+pub const per_mm = 1000
+
+pub fn rounded(value: F64) -> Int {
+  value.round().to_int() else panic("a length is out of range")
+}
+
+// Writes a length in millimeters, exactly.
+pub fn mm(length: Int) -> Text {
+  (F64(length) / F64(per_mm)).to_fixed(3).without_trailing_zeros()
+}
+
+pub data Point { x: Int, y: Int }
+
+pub const origin = Point { x: 0, y: 0 }
+
+pub fn Point.new(x: Int, y: Int) -> Point { Point { x, y } }
+pub fn Point.nearest(x: F64, y: F64) -> Point { Point(rounded(x), rounded(y)) }
+pub fn Point.plus(self, other: Point) -> Point { Point(@x + other.x, @y + other.y) }
+pub fn Point.minus(self, other: Point) -> Point { Point(@x - other.x, @y - other.y) }
+pub fn Point.dot(self, other: Point) -> Int { @x * other.x + @y * other.y }
+pub fn Point.cross(self, other: Point) -> Int { @x * other.y - @y * other.x }
+pub fn Point.length(self) -> F64 { F64(@dot(self)).sqrt() }
+
+// Turns the point clockwise about the origin.
+fn Point.turned(self, degrees: F64) -> Point {
+  (sin, cos) = (degrees.to_radians().sin(), degrees.to_radians().cos())
+  Point.nearest(F64(@x) * cos - F64(@y) * sin, F64(@x) * sin + F64(@y) * cos)
+}
+
+// An upright rectangle, including its edges.
+pub data Bounds { left: Int, top: Int, right: Int, bottom: Int }
+
+pub fn Bounds.around(points: [Point]) -> Bounds {
+  require points.size > 0
+  claim every point in points { result.holds(point) }
+
+  first = points[0]
+  var bounds = Bounds { left: first.x, top: first.y, right: first.x, bottom: first.y }
+  for at, point in points {
+    invariant every i in 0..at { bounds.holds(points[i]) }
+
+    bounds.left = min(bounds.left, point.x)
+    bounds.top = min(bounds.top, point.y)
+    bounds.right = max(bounds.right, point.x)
+    bounds.bottom = max(bounds.bottom, point.y)
+  }
+
+  bounds
+}
+
+pub fn Bounds.holds(self, point: Point) -> Bool {
+  @left <= point.x <= @right and @top <= point.y <= @bottom
+}
+
+pub fn Bounds.meets(self, other: Bounds) -> Bool {
+  @left <= other.right and other.left <= @right and @top <= other.bottom and other.top <= @bottom
+}
+
+pub fn Bounds.moved(self, by: Point) -> Bounds {
+  Bounds { left: @left + by.x, top: @top + by.y, right: @right + by.x, bottom: @bottom + by.y }
+}
+
+pub fn Bounds.grown(self, by: Int) -> Bounds {
+  Bounds { left: @left - by, top: @top - by, right: @right + by, bottom: @bottom + by }
+}
+
+pub data Edge { from: Point, to: Point }
+
+fn Edge.moved(self, by: Point) -> Edge { Edge { from: @from.plus(by), to: @to.plus(by) } }
+
+fn Edge.bounds(self) -> Bounds { Bounds.around([@from, @to]) }
+
+// Returns 1 for a point on one side of the edge's line, -1 for the other side, and 0 on the line.
+fn Edge.side_of(self, point: Point) -> Int { @to.minus(@from).cross(point.minus(@from)).sign() }
+
+fn Edge.crosses(self, other: Edge) -> Bool {
+  @side_of(other.from) * @side_of(other.to) < 0 and other.side_of(@from) * other.side_of(@to) < 0
+}
+
+// Whether the point is less than `gap` from some part of the edge.
+fn Edge.is_near_point(self, point: Point, gap: Int) -> Bool {
+  (along, start, end) = (@to.minus(@from), point.minus(@from), point.minus(@to))
+  if along.dot(start) <= 0 { return start.dot(start) < gap * gap }
+  if along.dot(end) >= 0 { return end.dot(end) < gap * gap }
+  across = i128(along.cross(start))
+  across * across < i128(gap * gap) * along.dot(along)
+}
+
+// Two edges that don't cross are nearest at an end of one of them.
+fn Edge.is_near(self, other: Edge, gap: Int) -> Bool {
+  @crosses(other)
+    or @is_near_point(other.from, gap)
+    or @is_near_point(other.to, gap)
+    or other.is_near_point(@from, gap)
+    or other.is_near_point(@to, gap)
+}
+
+// A filled polygon, which may be concave.
+pub type Outline { pub readonly points: List<Point>, pub readonly bounds: Bounds }
+  claim every point in @points { @bounds.holds(point) }
+
+pub fn Outline.new(take points: List<Point>) -> Outline {
+  require points.size >= 3
+
+  Outline { bounds: Bounds.around(points), points }
+}
+
+pub fn Outline.edge(self, index: Int) -> Edge {
+  Edge { from: @points[index], to: @points[if index + 1 == @points.size { 0 } else { index + 1 }] }
+}
+
+pub fn Outline.edges(self) -> List<Edge> { List.filled_by(@points.size, index => @edge(index)) }
+
+pub fn Outline.turned(self, degrees: F64) -> Outline {
+  Outline(@points.map(point => point.turned(degrees)))
+}
+
+// Whether the outline encloses some area, and neither crosses nor touches itself.
+pub fn Outline.is_simple(self) -> Bool {
+  last = @points.size - 1
+  for i in 0..last {
+    for j in i + 2..=last {
+      are_neighbors = i == 0 and j == last
+      if not are_neighbors and @edge(i).is_near(@edge(j), 1) { return false }
+    }
+  }
+
+  @area() > 0.0
+}
+
+fn Outline.signed_area(self) -> F64 { F64(@edges().sum(edge => edge.from.cross(edge.to))) / 2.0 }
+
+pub fn Outline.area(self) -> F64 { @signed_area().abs() }
+
+// Moves a simple outline so that its center of area is at the origin.
+pub fn Outline.centered(self) -> Outline {
+  var x = i128(0), y = i128(0)
+  for edge in @edges() {
+    weight = i128(edge.from.cross(edge.to))
+    x += weight * (edge.from.x + edge.to.x)
+    y += weight * (edge.from.y + edge.to.y)
+  }
+
+  divisor = 6.0 * @signed_area()
+  center = Point.nearest(F64(x) / divisor, F64(y) / divisor)
+  Outline(@points.map(point => point.minus(center)))
+}
+
+// This is SVG's nonzero rule. A point on the outline itself may count as inside or outside.
+pub fn Outline.encloses(self, point: Point) -> Bool {
+  if not @bounds.holds(point) { return false }
+  var winding = 0
+  for index in 0..@points.size {
+    edge = @edge(index)
+    if edge.from.y <= point.y < edge.to.y and edge.side_of(point) > 0 { winding += 1 }
+    if edge.to.y <= point.y < edge.from.y and edge.side_of(point) < 0 { winding -= 1 }
+  }
+
+  winding != 0
+}
+
+// Whether all of `other`, once it's moved by `offset`, is at least `gap` from all of this outline.
+pub fn Outline.clears(self, other: Outline, offset: Point, gap: Int) -> Bool {
+  require gap >= 1
+
+  if @encloses(other.points[0].plus(offset)) or other.encloses(@points[0].minus(offset)) {
+    return false
+  }
+
+  for j in 0..other.points.size {
+    theirs = other.edge(j).moved(offset)
+    reach = theirs.bounds().grown(gap)
+    if not reach.meets(@bounds) { continue }
+    for i in 0..@points.size {
+      ours = @edge(i)
+      if reach.meets(ours.bounds()) and ours.is_near(theirs, gap) { return false }
+    }
+  }
+
+  true
+}
