@@ -1,10 +1,13 @@
 // The tile, and how it repeats across a bolt that has no end.
+import json { Json }
 import ./geometry { Bounds, Point }
 
 pub table Repeat | title: Str {
   straight       | "straight"
   half_drop      | "half-drop"
 }
+
+pub Repeat is Json { half_drop as "half-drop" }
 
 // The height is even, so that a half drop is exact.
 pub data Tile { width: Int, height: Int, repeat: Repeat }

@@ -1,0 +1,105 @@
+// What the designer asks for, and how it's read from JSON.
+import json { Json }
+import ./geometry { Outline, Point, per_mm, rounded }
+import ./tile { Repeat, Tile }
+
+pub type Color = Text where is_color(it), "must be a color such as #c84b31"
+
+fn is_color(text: Str) -> Bool {
+  digits = text.strip_prefix("#") else return false
+  digits.size is 3 | 6 and digits.parse_digits(16) is not none
+}
+
+// A motif at one of its allowed rotations, with its center at the origin.
+pub data Pose { degrees: F64, outline: Outline }
+
+pub data Motif { name: Text, color: Color, quantity: Size, poses: List<Pose> } where poses.size > 0
+
+pub data Design { tile: Tile, clearance: Int, background: Color, motifs: List<Motif> }
+  where clearance >= 1
+
+pub data InvalidDesign { message: Text }
+
+// The file's lengths are in millimeters. Up to ten meters, their products fit in an Int.
+type Side = F64 where 1.0 <= it <= 10_000.0, "must be from 1 to 10000 mm"
+type Clearance = F64 where 0.0 <= it <= 10_000.0, "must be from 0 to 10000 mm"
+type Coordinate = F64 where -10_000.0 <= it <= 10_000.0, "must be from -10000 to 10000 mm"
+type Degrees = F64 where -360.0 <= it <= 360.0, "must be from -360 to 360 degrees"
+type Rotations = List<Degrees> where it.size > 0, "must allow at least one rotation"
+type Name = Text where is_name(it), "must be printable, and not blank"
+
+// XML has no way to write U+FFFE or U+FFFF.
+fn is_name(text: Str) -> Bool {
+  not text.is_blank()
+    and not text.chars.any(c => c.is_unsafe_to_print() or Int(c) is 0xFFFE | 0xFFFF)
+}
+
+data TileEntry { width: Side, height: Side, repeat: Repeat }
+
+data MotifEntry {
+  name: Name,
+  quantity: Size,
+  points: List<(Coordinate, Coordinate)>,
+  rotations: Rotations = [0.0],
+  color: Color?,
+}
+
+data DesignFile is Json {
+  tile: TileEntry,
+  clearance: Clearance,
+  background: Color = "#fbf6ec",
+  motifs: List<MotifEntry>,
+}
+
+const palette: List<Color> = ["#d1593f", "#5b7f62", "#e3ad45", "#35506e", "#dd9a94", "#7d5a7c"]
+
+pub fn parse(source: [u8]) -> Design {
+  file = json.decode_strict<DesignFile>(source) catch e { fail InvalidDesign { message: "{e}" } }
+  var motifs = List<Motif>()
+  for index, entry in file.motifs {
+    if motifs.any(motif => motif.name == entry.name) {
+      fail InvalidDesign { message: "two motifs are named {entry.name}" }
+    }
+
+    outline = entry.outline()
+    motifs.push(Motif {
+      name: entry.name,
+      color: entry.color else palette[index % palette.size],
+      quantity: entry.quantity,
+      poses: entry.rotations.map(degrees => Pose { degrees, outline: outline.turned(degrees) }),
+    })
+  }
+
+  Design {
+    tile: Tile {
+      width: even_length(file.tile.width),
+      height: even_length(file.tile.height),
+      repeat: file.tile.repeat,
+    },
+    // Even with no clearance, motifs mustn't touch.
+    clearance: max(length(file.clearance), 1),
+    background: file.background,
+    motifs,
+  }
+}
+
+fn length(millimeters: F64) -> Int { rounded(millimeters * F64(per_mm)) }
+
+fn even_length(millimeters: F64) -> Int { 2 * length(millimeters / 2.0) }
+
+fn MotifEntry.outline(self) -> Outline {
+  // Drawing programs often repeat a point, or close a polygon by ending on its first.
+  var points = @points.map(((x, y)) => Point(length(x), length(y)))
+  points.dedup()
+  if points.first() == points.last() { _ = points.pop() }
+  if points.size < 3 {
+    fail InvalidDesign { message: "the outline of {@name} needs at least three different points" }
+  }
+
+  outline = Outline(points)
+  if not outline.is_simple() {
+    fail InvalidDesign { message: "the outline of {@name} crosses or touches itself" }
+  }
+
+  outline.centered()
+}

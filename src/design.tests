@@ -1,0 +1,47 @@
+const sample = """
+  \{"tile": \{"width": 100, "height": 60.5, "repeat": "half-drop"}, "clearance": 2.5, "motifs": [
+    \{"name": "dart", "quantity": 4, "rotations": [0, 90], "points": [[10, 0], [11, 3], [9, 3]]},
+    \{"name": "chip", "quantity": 0, "color": "#123", "points": [[0, 0], [2, 0], [2, 2], [0, 2]]}
+  ]}
+  """
+
+fn refusal(from: Str, to: Str) -> Text {
+  _ = parse(sample.replace(from, to)) catch e { return e.message }
+  "accepted"
+}
+
+test "a design is read in micrometers, with a pose for each rotation" {
+  design = parse(sample)
+  expect design.tile == Tile { width: 100_000, height: 60_500, repeat: :half_drop }
+  expect design.clearance == 2500
+  [dart, chip] = design.motifs else panic("expected two motifs")
+  expect dart.quantity == 4 and dart.color == palette[0] and chip.color == "#123"
+  expect dart.poses.map(pose => pose.outline.points[0]) == [Point(0, -2000), Point(2000, 0)]
+  expect chip.poses.map(pose => pose.degrees) == [0.0]
+}
+
+test "repeated and closing points are dropped" {
+  expect parse(sample.replace("[9, 3]", "[9, 3], [9, 3], [10, 0]")) == parse(sample)
+}
+
+test "a mistake is refused, with where it is" {
+  expect refusal("chip", "dart") == "two motifs are named dart"
+  expect refusal(", [9, 3]", "") == "the outline of dart needs at least three different points"
+  expect refusal("[2, 0], [2, 2]", "[2, 2], [2, 0]")
+    == "the outline of chip crosses or touches itself"
+  expect refusal("100", "0") == `"tile.width": must be from 1 to 10000 mm`
+  expect refusal("2.5", "-1") == `"clearance": must be from 0 to 10000 mm`
+  expect refusal("[0, 90]", "[]") == `"motifs[0].rotations": must allow at least one rotation`
+  expect refusal("#123", "red") == `"motifs[1].color": must be a color such as #c84b31`
+  expect refusal("chip", `a\u0007`) == `"motifs[1].name": must be printable, and not blank`
+  expect refusal("11", "1e99").contains("must be from -10000 to 10000 mm")
+  expect refusal("4", "-4").contains("motifs[0].quantity")
+  expect refusal("half-drop", "brick").contains("tile.repeat")
+  expect refusal("rotations", "rotation").contains("rotation")
+}
+
+test "a damaged design is read or refused, and never panics" (position: u16, byte: u8) {
+  var source = copy sample.bytes
+  source[Int(position) % source.size] = byte
+  _ = parse(source) catch e { expect not e.message.is_empty() }
+}
