@@ -1,0 +1,123 @@
+// Where the motifs are. Only this module can change a Layout, so its claims hold whatever the
+// scatter and the repairs propose.
+import ./design { Design }
+import ./geometry { Outline, Point, origin }
+
+// One copy of a motif. Its center is in the tile, though its outline may run over the edges.
+pub data Placement { motif: Size, pose: Size, at: Point }
+
+// The outline is around the origin, and not yet moved to `at`.
+pub fn Placement.outline(self, design: Design) -> read Outline {
+  design.motifs[@motif].poses[@pose].outline
+}
+
+pub type Layout {
+  pub readonly design: Design,
+  pub readonly placed: List<Placement>,
+  pub readonly unplaced: List<Size>,  // There's a count for each motif.
+}
+  claim @unplaced.size == @design.motifs.size
+  // Placed plus unplaced motifs equal the quantities requested.
+  claim every index, motif in @design.motifs {
+    @placed.count(each => each.motif == index) + @unplaced[index] == motif.quantity
+  }
+  claim every each in @placed { is_allowed(@design, each) }
+  // Motifs keep their clearance from their own repeats, and from every repeat of each other.
+  claim every each in @placed { clears_repeats(@design, each, each, true) }
+  claim every i in 0..@placed.size, j in 0..i {
+    clears_repeats(@design, @placed[i], @placed[j], false)
+      or clears_repeats(@design, @placed[j], @placed[i], false)
+  }
+
+// It has one of its motif's rotations, and its center is in the tile.
+spec fn is_allowed(design: Design, placement: Placement) -> Bool {
+  placement.motif < design.motifs.size
+    and placement.pose < design.motifs[placement.motif].poses.size
+    and 0 <= placement.at.x < design.tile.width
+    and 0 <= placement.at.y < design.tile.height
+}
+
+// `a` keeps its clearance from `b` in every tile of an endless bolt.
+spec fn clears_repeats(design: Design, a: Placement, b: Placement, is_itself: Bool) -> Bool {
+  is_allowed(design, a) and is_allowed(design, b) and every column: Int, row: Int {
+    x = b.at.x + column * design.tile.width - a.at.x
+    y = b.at.y + row * design.tile.height + column * design.tile.drop() - a.at.y
+    (is_itself and column == 0 and row == 0)
+      or are_apart(a.outline(design), b.outline(design), x, y, design.clearance)
+  }
+}
+
+// With `b` moved by x and y, either the bounds are far apart or the outlines pass the exact test.
+spec fn are_apart(a: Outline, b: Outline, x: Int, y: Int, gap: Int) -> Bool {
+  b.bounds.left + x - a.bounds.right > gap
+    or a.bounds.left - (b.bounds.right + x) > gap
+    or b.bounds.top + y - a.bounds.bottom > gap
+    or a.bounds.top - (b.bounds.bottom + y) > gap
+    or any offset: Point { offset.x == x and offset.y == y and a.clears(b, offset, gap) }
+}
+
+// Starts with every motif unplaced.
+pub fn Layout.new(take design: Design) -> Layout {
+  claim identical(result.design, old design) and result.placed.is_empty()
+
+  Layout { unplaced: design.motifs.map(motif => motif.quantity), placed: [], design }
+}
+
+fn is_clear(design: Design, a: Placement, b: Placement, is_itself: Bool) -> Bool {
+  proved require is_allowed(design, a) and is_allowed(design, b)
+  claim if result { clears_repeats(design, a, b, is_itself) }
+
+  ours = a.outline(design)
+  theirs = b.outline(design)
+  step = b.at.minus(a.at)
+  shifts =
+    design.tile.shifts_to_meet(theirs.bounds.moved(step), ours.bounds.grown(design.clearance))
+  shifts.all(
+    shift => (is_itself and shift == origin)
+      or ours.clears(theirs, step.plus(shift), design.clearance)
+  )
+}
+
+// Whether a placement is clear of its own repeats, and of all the placed motifs but `ignored`.
+fn Layout.has_room(self, placement: Placement, ignored: Int?) -> Bool {
+  proved require is_allowed(@design, placement)
+  claim if result {
+    clears_repeats(@design, placement, placement, true) and every index, other in @placed {
+      index == ignored or clears_repeats(@design, placement, other, false)
+    }
+  }
+
+  for index, other in @placed {
+    if index != ignored and not is_clear(@design, placement, other, is_itself: false) {
+      return false
+    }
+  }
+
+  is_clear(@design, placement, placement, is_itself: true)
+}
+
+// Places one of a motif's unplaced copies. Returns false if there's none left, or no room there.
+pub fn Layout.place(edit self, motif: Size, pose: Size, at: Point) -> Bool {
+  require motif < @design.motifs.size, pose < @design.motifs[motif].poses.size
+  claim identical(@design, old @design)
+  claim if result { @placed.size == (old @placed).size + 1 } else { identical(self, old self) }
+  claim every index, count in @unplaced { count <= (old @unplaced)[index] }
+
+  placement = Placement { motif, pose, at: @design.tile.wrap(at) }
+  if @unplaced[motif] == 0 or not @has_room(placement, ignored: none) { return false }
+  @placed.push(placement)
+  @unplaced[motif] -= 1
+  true
+}
+
+// Moves and turns a placed motif. Returns false if there's no room there.
+pub fn Layout.move(edit self, index: Size, pose: Size, at: Point) -> Bool {
+  require index < @placed.size, pose < @design.motifs[@placed[index].motif].poses.size
+  claim identical(@design, old @design) and @unplaced == old @unplaced
+  claim result or identical(self, old self)
+
+  placement = Placement { motif: @placed[index].motif, pose, at: @design.tile.wrap(at) }
+  if not @has_room(placement, ignored: index) { return false }
+  @placed[index] = placement
+  true
+}

@@ -1,0 +1,52 @@
+import random
+import ./samples { at_mm, squares }
+
+test "clearance is kept across a straight seam and a corner" {
+  var layout = Layout(squares(:straight, 9))
+  expect layout.place(0, 0, at_mm(2, 2))
+  expect not layout.place(0, 0, at_mm(91, 2))
+  expect not layout.place(0, 0, at_mm(2, 91))
+  expect not layout.place(0, 0, at_mm(91, 91))
+  expect layout.place(0, 0, at_mm(90, 2))
+  expect layout.placed.size == 2 and layout.unplaced == [7]
+}
+
+test "in a half-drop, the neighbor across a side seam is half a tile down" {
+  var layout = Layout(squares(:half_drop, 9))
+  expect layout.place(0, 0, at_mm(2, 20))
+  expect not layout.place(0, 0, at_mm(95, 70))
+  expect layout.place(0, 0, at_mm(95, 20))
+}
+
+test "a motif isn't placed if it would crowd its own repeat" {
+  var layout = Layout(Design { ..squares(:straight, 1), clearance: each(90_000, 90_001) })
+  expect layout.place(0, 0, at_mm(50, 50)) == (layout.design.clearance == 90_000)
+}
+
+test "no more are placed than were asked for" {
+  var layout = samples.squares_at(:straight, [(10, 10)])
+  expect not layout.place(0, 0, at_mm(50, 50))
+}
+
+test "a motif may move over its old spot and past an edge, but not onto another" {
+  var layout = samples.squares_at(:straight, [(1, 10), (50, 50)])
+  expect layout.move(0, 0, at_mm(-1, 10))
+  expect not layout.move(0, 0, at_mm(145, 50))
+  expect layout.placed.map(each => each.at) == [at_mm(99, 10), at_mm(50, 50)]
+}
+
+test "any places and moves leave a layout that the model accepts" (seed: u32) {
+  var rng = random.new(seed)
+  var layout = Layout(samples.any_design(edit rng))
+  for _ in 0..60 {
+    at = Point(rng.between(-200_000, 200_000), rng.between(-200_000, 200_000))
+    if layout.placed.is_empty() or rng.chance(0.5) {
+      motif = rng.below(layout.design.motifs.size)
+      _ = layout.place(motif, rng.below(layout.design.motifs[motif].poses.size), at)
+    } else {
+      _ = layout.move(rng.below(layout.placed.size), 0, at)
+    }
+  }
+
+  samples.expect_sound(layout)
+}

@@ -1,0 +1,93 @@
+// Designs and layouts that several modules' tests use.
+import random { Rng }
+import vectors { vec2 }
+import ./design { Design, Motif, Pose }
+import ./geometry { Outline, Point, per_mm }
+import ./layout { Layout }
+import ./model { Spot }
+import ./tile { Repeat, Tile }
+
+pub fn at_mm(x: Int, y: Int) -> Point { Point(x * per_mm, y * per_mm) }
+
+// Upright 10 mm squares on a 100 mm tile, with a clearance of 2 mm.
+pub fn squares(repeat: Repeat, quantity: Size) -> Design {
+  outline = Outline([at_mm(-5, -5), at_mm(5, -5), at_mm(5, 5), at_mm(-5, 5)])
+  Design {
+    tile: Tile { width: 100 * per_mm, height: 100 * per_mm, repeat },
+    clearance: 2 * per_mm,
+    background: "#fff",
+    motifs: [
+      Motif { name: "square", color: "#000", quantity, poses: [Pose { degrees: 0.0, outline }] },
+    ],
+  }
+}
+
+pub fn squares_at(repeat: Repeat, centers: [(Int, Int)]) -> Layout {
+  var layout = Layout(squares(repeat, centers.size))
+  for (x, y) in centers { expect layout.place(0, 0, at_mm(x, y)) }
+  layout
+}
+
+// These run from empty to overfull, and a motif may be larger than the tile.
+pub fn any_design(edit rng: Rng) -> Design {
+  motifs = List.filled_by(rng.between(1, 3), index => {
+    radius = F64(rng.between(3, 30) * per_mm)
+    outline = Outline(model.jagged(edit rng, radius).map(spot => Point.nearest(spot.x, spot.y)))
+    rotations = List.filled_by(rng.between(1, 3), _ => 360.0 * rng.float())
+    Motif {
+      name: "motif {index}",
+      color: "#000",
+      quantity: rng.between(0, 5),
+      poses: rotations.map(degrees => Pose { degrees, outline: outline.turned(degrees) }),
+    }
+  })
+
+  repeat: Repeat = if rng.chance(0.5) { :straight } else { :half_drop }
+  tile = Tile { width: rng.between(15_000, 90_000), height: 2 * rng.between(7500, 45_000), repeat }
+  Design { tile, clearance: rng.between(1, 5000), background: "#fff", motifs }
+}
+
+// The placed polygons in one tile of the bolt, worked out from the spec's words.
+fn polygons_in(layout: Layout, column: Int, row: Int) -> List<List<Spot>> {
+  tile = layout.design.tile
+  slide = if tile.repeat is :half_drop and column % 2 != 0 { 0.5 } else { 0.0 }
+  corner = vec2(F64(column * tile.width), (F64(row) + slide) * F64(tile.height))
+  layout.placed.map(each => {
+    points = layout.design.motifs[each.motif].poses[each.pose].outline.points
+    model.polygon(points, model.spot(each.at) + corner)
+  })
+}
+
+// The polygons of the bolt that may come within `reach` of a spot.
+pub fn polygons_near(layout: Layout, spot: Spot, reach: F64) -> List<List<Spot>> {
+  tile = layout.design.tile
+  center = Point.nearest(spot.x, spot.y)
+  margin = Point.nearest(reach + 31_000.0, 0.0).x  // No sample motif has a radius over 30 mm.
+  var near = List<List<Spot>>()
+  for column in (center.x - margin).floor_div(tile.width)..=(center.x + margin).floor_div(
+    tile.width
+  ) {
+    for row in (center.y - margin).floor_div(tile.height) - 1
+        ..=(center.y + margin).floor_div(tile.height) {
+      near.append(polygons_in(layout, column, row))
+    }
+  }
+
+  near
+}
+
+// Tests the counts and the clearance by the model.
+pub fn expect_sound(layout: Layout) {
+  for index, motif in layout.design.motifs {
+    expect layout.placed.count(each => each.motif == index) + layout.unplaced[index]
+      == motif.quantity
+  }
+
+  clearance = F64(layout.design.clearance)
+  for index, ours in polygons_in(layout, 0, 0) {
+    near = polygons_near(layout, model.spot(layout.placed[index].at), 31_000.0 + clearance)
+
+    // The only polygon that's too close is the motif itself.
+    expect near.count(theirs => model.distance_between(ours, theirs) < clearance - 1e-6) == 1
+  }
+}
