@@ -1,0 +1,22 @@
+import ./design { Motif }
+import ./samples
+
+test "a motif on a corner is one group of four parts" {
+  svg = tile(samples.squares_at(:straight, [(1, 2)])).text()
+  expect svg.count("data-motif") == 1 and svg.count("<polygon") == 4
+  expect svg.contains("points='-4,-3 6,-3 6,7 -4,7'")
+  expect svg.contains("points='96,97 106,97 106,107 96,107'")
+}
+
+test "in a half-drop, the other part is half a tile down" {
+  svg = tile(samples.squares_at(:half_drop, [(1, 20)])).text()
+  expect svg.count("<polygon") == 2 and svg.contains("points='96,65 106,65 106,75 96,75'")
+}
+
+test "a motif's name is escaped" {
+  var design = samples.squares(:straight, 1)
+  design.motifs[0] = Motif { ..design.motifs[0], name: "'><b>&" }
+  var layout = Layout(design)
+  expect layout.place(0, 0, samples.at_mm(50, 50))
+  expect tile(layout).text().contains("data-motif='&#39;&gt;&lt;b&gt;&amp;'")
+}
