@@ -89,6 +89,15 @@ fn Edge.is_near_point(self, point: Point, gap: Int) -> Bool {
   across * across < i128(gap * gap) * along.dot(along)
 }
 
+// This is for measuring flaws. It rounds, so clearance uses `is_near_point`.
+fn Edge.squared_distance_to(self, point: Point) -> F64 {
+  (along, start, end) = (@to.minus(@from), point.minus(@from), point.minus(@to))
+  if along.dot(start) <= 0 { return F64(start.dot(start)) }
+  if along.dot(end) >= 0 { return F64(end.dot(end)) }
+  across = F64(along.cross(start))
+  across * across / F64(along.dot(along))
+}
+
 // Two edges that don't cross are nearest at an end of one of them.
 fn Edge.is_near(self, other: Edge, gap: Int) -> Bool {
   @crosses(other)
@@ -181,4 +190,12 @@ pub fn Outline.clears(self, other: Outline, offset: Point, gap: Int) -> Bool {
   }
 
   true
+}
+
+// The distance from a point to the filled outline, rounded down.
+pub fn Outline.distance_to(self, point: Point) -> Int {
+  if @encloses(point) { return 0 }
+  var least = F64.infinity()
+  for index in 0..@points.size { least = min(least, @edge(index).squared_distance_to(point)) }
+  rounded(least.sqrt().floor())
 }

@@ -28,6 +28,9 @@ pub fn squares_at(repeat: Repeat, centers: [(Int, Int)]) -> Layout {
   layout
 }
 
+// Four rows of four, evenly spread.
+pub fn grid() -> List<(Int, Int)> { List.filled_by(16, i => (25 * (i % 4), 25 * (i / 4))) }
+
 // These run from empty to overfull, and a motif may be larger than the tile.
 pub fn any_design(edit rng: Rng) -> Design {
   motifs = List.filled_by(rng.between(1, 3), index => {
@@ -45,6 +48,17 @@ pub fn any_design(edit rng: Rng) -> Design {
   repeat: Repeat = if rng.chance(0.5) { :straight } else { :half_drop }
   tile = Tile { width: rng.between(15_000, 90_000), height: 2 * rng.between(7500, 45_000), repeat }
   Design { tile, clearance: rng.between(1, 5000), background: "#fff", motifs }
+}
+
+pub fn any_layout(edit rng: Rng) -> Layout {
+  var layout = Layout(any_design(edit rng))
+  for _ in 0..40 {
+    motif = rng.below(layout.design.motifs.size)
+    pose = rng.below(layout.design.motifs[motif].poses.size)
+    _ = layout.place(motif, pose, Point(rng.below(200_000), rng.below(200_000)))
+  }
+
+  layout
 }
 
 // The placed polygons in one tile of the bolt, worked out from the spec's words.

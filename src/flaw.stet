@@ -1,0 +1,42 @@
+// The kinds of flaw, and the sizes at which a gap becomes one.
+import math { pi }
+import ./geometry { Point, rounded }
+import ./layout { Layout }
+
+// A flaw's share of the score. One of 100 is easy to see.
+pub type Severity = Int where it >= 1
+
+pub data Flaw { kind: Kind, severity: Severity }
+
+pub type Kind = hole(Hole)
+
+// An empty disc.
+pub data Hole { center: Point, radius: Int }
+
+// What counts as a flaw depends on how busy the print is, since a gap that's glaring in a packed
+// print is ordinary in a sparse one.
+pub data Gauge {
+  spacing: Int,  // This is the distance between motifs, if they stood in a square grid.
+  hole_radius: Int,
+}
+
+// This depends on which motifs are placed, and not on where they are.
+pub fn Gauge.of(layout: Layout) -> Gauge {
+  // A blank tile is measured as if it had one dot.
+  count = F64(max(layout.placed.size, 1))
+  var ink = 0.0
+  for placement in layout.placed { ink += placement.outline(layout.design).area() }
+  spacing = (F64(layout.design.tile.area()) / count).sqrt()
+  motif_radius = (ink / count / pi).sqrt()
+
+  // This is about the gap that four round motifs leave between them in a square grid.
+  hole_radius = rounded(0.7 * spacing - motif_radius)
+  Gauge { spacing: rounded(spacing), hole_radius }
+}
+
+// Returns `full` for each `limit` of excess, rounded up.
+pub fn severity(excess: Int, limit: Int, full: Int) -> Severity {
+  require excess > 0, limit > 0, full > 0
+
+  (full * excess).ceil_div(limit)
+}
