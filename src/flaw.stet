@@ -8,16 +8,24 @@ pub type Severity = Int where it >= 1
 
 pub data Flaw { kind: Kind, severity: Severity }
 
-pub type Kind = hole(Hole)
+pub type Kind = hole(Hole) | lane(Band)
 
 // An empty disc.
 pub data Hole { center: Point, radius: Int }
+
+// A straight strip, given by its center line. An endless one joins its own repeats.
+pub data Band { from: Point, to: Point, width: Int, is_endless: Bool }
+
+// A strip that's as long as a lane would meet this many motifs, on average.
+const motifs_missed_by_a_lane = 3.5
 
 // What counts as a flaw depends on how busy the print is, since a gap that's glaring in a packed
 // print is ordinary in a sparse one.
 pub data Gauge {
   spacing: Int,  // This is the distance between motifs, if they stood in a square grid.
   hole_radius: Int,
+  lane_width: Int,
+  lane_length: Int,
 }
 
 // This depends on which motifs are placed, and not on where they are.
@@ -31,7 +39,10 @@ pub fn Gauge.of(layout: Layout) -> Gauge {
 
   // This is about the gap that four round motifs leave between them in a square grid.
   hole_radius = rounded(0.7 * spacing - motif_radius)
-  Gauge { spacing: rounded(spacing), hole_radius }
+  lane_width = hole_radius * 2 / 3
+  free_path = spacing * spacing / (F64(lane_width) + 2.0 * motif_radius)
+  lane_length = rounded(motifs_missed_by_a_lane * free_path)
+  Gauge { spacing: rounded(spacing), hole_radius, lane_width, lane_length }
 }
 
 // Returns `full` for each `limit` of excess, rounded up.

@@ -1,0 +1,176 @@
+// Finds empty lanes. In each direction, the bolt is ruled into overlapping strips that are as wide
+// as a lane. A strip repeats, so it's treated as a loop, on which each motif blocks a stretch.
+import graph { UnionFind }
+import ./direction { Direction }
+import ./flaw { Band, Flaw, Gauge, Severity, severity }
+import ./geometry { Outline, Point, rounded }
+import ./tile { Tile }
+
+const strips_per_width = 2.0
+const strip_severity = 150
+
+// The strips that run in one direction. They're numbered from `first`.
+type Ruling { direction: Direction, first: Int, count: Int }
+
+fn Ruling.pitch(self) -> F64 { @direction.period / F64(@count) }
+
+pub type Finder { rulings: List<Ruling>, strip_count: Int, width: Int, limit: Int }
+
+pub fn Finder.new(tile: Tile, gauge: Gauge) -> Finder {
+  var rulings = List<Ruling>(), strip_count = 0
+  for each in direction.all(tile) {
+    count = rounded((strips_per_width * each.period / F64(gauge.lane_width)).ceil())
+    rulings.push(Ruling { direction: each, first: strip_count, count })
+    strip_count += count
+  }
+
+  Finder { rulings, strip_count, width: gauge.lane_width, limit: gauge.lane_length }
+}
+
+// A part of one strip.
+pub type Stretch { strip: Int, from: Int, to: Int }
+
+// Returns the stretch that one motif blocks on each strip that it touches.
+pub fn Finder.blocked_by(self, outline: Outline, at: Point) -> List<Stretch> {
+  var blocked = List<Stretch>()
+  half_width = F64(@width) / 2.0
+  for ruling in @rulings {
+    way = ruling.direction
+    corners = outline.points.map(point => Corner {
+      along: way.along(point.plus(at)),
+      across: way.across(point.plus(at)),
+    })
+
+    var low = F64.infinity(), high = -F64.infinity()
+    for corner in corners {
+      (low, high) = (min(low, corner.across), max(high, corner.across))
+    }
+
+    first = rounded(((low - half_width) / ruling.pitch()).ceil())
+    last = rounded(((high + half_width) / ruling.pitch()).floor())
+    for strip in first..=last {
+      middle = F64(strip) * ruling.pitch()
+      (from, to) = extent_between(corners, middle - half_width, middle + half_width) else continue
+      start = (from - F64(strip.floor_div(ruling.count)) * way.stagger).floor_mod(way.length)
+      blocked.push(Stretch {
+        strip: ruling.first + strip.floor_mod(ruling.count),
+        from: rounded(start),
+        to: rounded(start + to - from),
+      })
+    }
+  }
+
+  blocked
+}
+
+type Corner { along: F64, across: F64 }
+
+// Returns where the part of a polygon that's between two lines starts and ends, if it has one.
+fn extent_between(corners: [Corner], low: F64, high: F64) -> (F64, F64)? {
+  var from = F64.infinity(), to = -F64.infinity(), previous = try corners.last()
+  for corner in corners {
+    if max(previous.across, corner.across) >= low and min(previous.across, corner.across) <= high {
+      (a, b) = (clipped_end(previous, corner, low, high), clipped_end(corner, previous, low, high))
+      (from, to) = (min(from, min(a, b)), max(to, max(a, b)))
+    }
+
+    previous = corner
+  }
+
+  if from <= to { (from, to) } else { none }
+}
+
+// Returns how far along one end of an edge is, once the edge is cut to fit between two lines.
+fn clipped_end(end: Corner, other: Corner, low: F64, high: F64) -> F64 {
+  cut = end.across.clamp(low, high) - end.across
+  if cut == 0.0 { return end.along }
+  end.along + (other.along - end.along) * cut / (other.across - end.across)
+}
+
+// An empty stretch that's long enough to be a flaw.
+type Run { stretch: Stretch, is_endless: Bool, severity: Severity }
+
+// Takes the stretches that every placed motif blocks.
+pub fn Finder.find(self, by_motif: [List<Stretch>]) -> List<Flaw> {
+  var by_strip = List.filled_by(@strip_count, _ => List<Stretch>())
+  for blocked in by_motif {
+    for stretch in blocked { by_strip[stretch.strip].push(stretch) }
+  }
+
+  var flaws = List<Flaw>()
+  for ruling in @rulings {
+    var runs = List<Run>()
+    for strip in ruling.first..ruling.first + ruling.count {
+      by_strip[strip].sort_by(stretch => stretch.from)
+      runs.append(@runs_on(strip, rounded(ruling.direction.length), by_strip[strip]))
+    }
+
+    flaws.append(@merged(ruling, runs))
+  }
+
+  flaws
+}
+
+// `blocked` is sorted by where each stretch starts.
+fn Finder.runs_on(self, strip: Int, length: Int, blocked: [Stretch]) -> List<Run> {
+  farthest = blocked.max_by(stretch => stretch.to) else {
+    // This is worse than any run on the same strip that has an end.
+    worst = severity(length + @limit, @limit, strip_severity)
+    return [
+      Run { stretch: Stretch { strip, from: 0, to: length }, is_endless: true, severity: worst },
+    ]
+  }
+
+  var runs = List<Run>(), free_from = farthest.to - length
+  for next in blocked {
+    excess = next.from - free_from - @limit
+    if excess > 0 {
+      stretch = Stretch { strip, from: free_from, to: next.from }
+      runs.push(Run {
+        stretch,
+        is_endless: false,
+        severity: severity(excess, @limit, strip_severity),
+      })
+    }
+
+    free_from = max(free_from, next.to)
+  }
+
+  runs
+}
+
+// Runs that lie side by side are one lane. It's marked along the longest, and scores for them all.
+fn Finder.merged(self, ruling: Ruling, runs: [Run]) -> List<Flaw> {
+  var sets = UnionFind()
+  for i, run in runs {
+    for j, other in runs {
+      if ruling.is_beside(run.stretch, other.stretch) { _ = sets.union(i, j) }
+    }
+  }
+
+  var groups = Map<Size, List<Run>>()
+  for i, run in runs { groups.get_or_insert(sets.find(i), []).push(run) }
+
+  groups.map((_, group) => {
+    longest = group.max_by(run => run.severity) else panic("a group has a run")
+    across = F64(longest.stretch.strip - ruling.first) * ruling.pitch()
+    band = Band {
+      from: ruling.direction.point(F64(longest.stretch.from), across),
+      to: ruling.direction.point(F64(longest.stretch.to), across),
+      width: @width,
+      is_endless: longest.is_endless,
+    }
+
+    Flaw { kind: :lane(band), severity: group.sum(run => run.severity) }
+  })
+}
+
+// Whether `next` is on the strip after this stretch's, and overlaps it.
+fn Ruling.is_beside(self, stretch: Stretch, next: Stretch) -> Bool {
+  is_last = stretch.strip == @first + @count - 1
+  if next.strip != (if is_last { @first } else { stretch.strip + 1 }) { return false }
+  stagger = if is_last { rounded(@direction.stagger) } else { 0 }
+  length = rounded(@direction.length)
+  ahead = (next.from + stagger - stretch.from).floor_mod(length)
+  ahead < stretch.to - stretch.from or length - ahead < next.to - next.from
+}
