@@ -1,6 +1,6 @@
 // The kinds of flaw, and the sizes at which a gap becomes one.
 import math { pi }
-import ./geometry { Point, rounded }
+import ./geometry { Edge, Point, rounded }
 import ./layout { Layout }
 
 // A flaw's share of the score. One of 100 is easy to see.
@@ -8,7 +8,14 @@ pub type Severity = Int where it >= 1
 
 pub data Flaw { kind: Kind, severity: Severity }
 
-pub type Kind = hole(Hole) | lane(Band)
+pub type Kind =
+  | hole(Hole)
+  | lane(Band)
+  | clump(Twins, links: List<Edge>)  // Each link joins the centers of two that are too close.
+  | stripe(Twins, Band)
+
+// Some copies of one motif. The members are positions in the layout's list of placed motifs.
+pub data Twins { motif: Size, members: List<Size> }
 
 // An empty disc.
 pub data Hole { center: Point, radius: Int }
