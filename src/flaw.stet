@@ -14,6 +14,22 @@ pub type Kind =
   | clump(Twins, links: List<Edge>)  // Each link joins the centers of two that are too close.
   | stripe(Twins, Band)
 
+pub table Category | title: Str {
+  holes            | "Holes"
+  lanes            | "Empty lanes"
+  clumps           | "Clumps of twins"
+  stripes          | "Stripes of twins"
+}
+
+pub fn Flaw.category(self) -> Category {
+  match @kind {
+    :hole(_) => :holes
+    :lane(_) => :lanes
+    :clump(_, _) => :clumps
+    :stripe(_, _) => :stripes
+  }
+}
+
 // Some copies of one motif. The members are positions in the layout's list of placed motifs.
 pub data Twins { motif: Size, members: List<Size> }
 

@@ -1,0 +1,95 @@
+// A layout with all of its flaws, and their score.
+import ./design { Design }
+import ./direction { Direction }
+import ./flaw { Category, Flaw, Gauge }
+import ./holes { Reading }
+import ./lanes { Stretch }
+import ./layout { Layout, Placement }
+import ./twins
+
+// This stays the same from one repair to the next, so that their scores can be compared.
+pub type Inspector {
+  pub readonly gauge: Gauge,
+  holes: holes.Finder,
+  lanes: lanes.Finder,
+  directions: List<Direction>,
+}
+
+pub fn Inspector.suited_to(layout: Layout) -> Inspector {
+  (tile, gauge) = (layout.design.tile, Gauge.of(layout))
+  Inspector {
+    gauge,
+    holes: holes.Finder(tile, gauge),
+    lanes: lanes.Finder(tile, gauge),
+    directions: direction.all(tile),
+  }
+}
+
+fn Inspector.readings(self, design: Design, placement: Placement) -> List<Reading> {
+  @holes.readings(placement.outline(design), placement.at)
+}
+
+fn Inspector.blocked(self, design: Design, placement: Placement) -> List<Stretch> {
+  @lanes.blocked_by(placement.outline(design), placement.at)
+}
+
+fn Inspector.flaws(
+  self,
+  layout: Layout,
+  readings: [List<Reading>],
+  blocked: [List<Stretch>],
+) -> List<Flaw> {
+  @holes.find(readings) + @lanes.find(blocked) + twins.find(layout, @directions)
+}
+
+pub type Survey {
+  pub readonly layout: Layout,
+  pub readonly inspector: Inspector,
+  pub readonly flaws: List<Flaw>,
+  // These are kept for each placed motif, so that a repair only measures those that it moves.
+  readings: List<List<Reading>>,
+  blocked: List<List<Stretch>>,
+}
+  // Nothing that's kept is out of date, so the flaws are this layout's.
+  claim @readings.size == @layout.placed.size and @blocked.size == @layout.placed.size
+  claim every index, placement in @layout.placed {
+    @readings[index] == @inspector.readings(@layout.design, placement)
+      and @blocked[index] == @inspector.blocked(@layout.design, placement)
+  }
+  claim @flaws == @inspector.flaws(@layout, @readings, @blocked)
+
+pub fn Survey.new(take layout: Layout, inspector: Inspector) -> Survey {
+  claim identical(result.layout, old layout)
+
+  readings = layout.placed.map(placement => inspector.readings(layout.design, placement))
+  blocked = layout.placed.map(placement => inspector.blocked(layout.design, placement))
+  Survey { flaws: inspector.flaws(layout, readings, blocked), layout, inspector, readings, blocked }
+}
+
+pub fn Survey.of(layout: Layout) -> Survey { Survey(layout, Inspector.suited_to(layout)) }
+
+// Surveys another layout of the same design, and reuses the measurements of motifs that stayed put.
+pub fn Survey.changed_to(self, take layout: Layout) -> Survey {
+  proved require identical(layout.design, @layout.design)
+  claim identical(result.layout, old layout) and identical(result.inspector, @inspector)
+
+  var readings = List<List<Reading>>(), blocked = List<List<Stretch>>()
+  for index, placement in layout.placed {
+    if @layout.placed.get(index) == placement {
+      readings.push(@readings[index])
+      blocked.push(@blocked[index])
+    } else {
+      readings.push(@inspector.readings(layout.design, placement))
+      blocked.push(@inspector.blocked(layout.design, placement))
+    }
+  }
+
+  flaws = @inspector.flaws(layout, readings, blocked)
+  Survey { layout, inspector: @inspector, flaws, readings, blocked }
+}
+
+pub fn Survey.score(self) -> Int { @flaws.sum(each => each.severity) }
+
+pub fn Survey.count(self, category: Category) -> Int {
+  @flaws.count(each => each.category() == category)
+}
