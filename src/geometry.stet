@@ -67,6 +67,15 @@ pub fn Bounds.grown(self, by: Int) -> Bounds {
   Bounds { left: @left - by, top: @top - by, right: @right + by, bottom: @bottom + by }
 }
 
+pub fn Bounds.joined(self, other: Bounds) -> Bounds {
+  Bounds {
+    left: min(@left, other.left),
+    top: min(@top, other.top),
+    right: max(@right, other.right),
+    bottom: max(@bottom, other.bottom),
+  }
+}
+
 pub data Edge { from: Point, to: Point }
 
 fn Edge.moved(self, by: Point) -> Edge { Edge { from: @from.plus(by), to: @to.plus(by) } }

@@ -6,15 +6,22 @@ import random
 import system
 import ./design { InvalidDesign }
 import ./drawing
+import ./preview
 import ./report
 import ./scatter
+import ./survey { Survey }
 
-// Scatters the motifs in DESIGN over a seamless fabric tile, and writes tile.svg in FOLDER.
+// Scatters the motifs in DESIGN over a seamless fabric tile, and writes tile.svg and preview.svg
+// in FOLDER.
 data Options {
   design: cli.File,
   folder: cli.File,
-  seed: Int = 1,  // another seed gives another toss
+  seed: Int = 1,         // another seed gives another toss
+  repeats: Repeats = 4,  // how many tiles the preview shows each way
 }
+
+// At the most, a tile is down to about one pixel.
+type Repeats = Int where 1 <= it <= 1000
 
 Options is cli.Cli { design as "DESIGN", folder as "FOLDER" }
 
@@ -26,7 +33,10 @@ fn run(options: Options) {
   var rng = random.new(options.seed)
   layout = scatter.toss(wanted, edit rng)
   {
-    save(options, [("tile.svg", drawing.tile(layout))])
+    save(options, [
+      ("tile.svg", drawing.tile(layout)),
+      ("preview.svg", preview.draw(Survey.of(layout), options.repeats)),
+    ])
     io.write_stdout(report.counts(layout))
   } catch io.Error(e) {
     fail Failure.write_failed("{e}")

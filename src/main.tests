@@ -26,6 +26,7 @@ test "it writes the tile, and accounts for every motif" with scenarios {
 
       """)
     expect saved("out/tile.svg").count("data-motif") == 12
+    expect saved("out/preview.svg").count("<polygon") == 12
   })
 }
 

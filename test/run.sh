@@ -6,6 +6,7 @@ for design in "$(dirname "$0")"/../designs/*.json; do
   "$PROGRAM" "$design" out > report
   grep -q Unplaced report
   test -s out/tile.svg
+  test -s out/preview.svg
   rm -r out
 done
 
