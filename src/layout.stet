@@ -78,22 +78,16 @@ fn is_clear(design: Design, a: Placement, b: Placement, is_itself: Bool) -> Bool
   )
 }
 
-// Whether a placement is clear of its own repeats, and of all the placed motifs but `ignored`.
-fn Layout.has_room(self, placement: Placement, ignored: Int?) -> Bool {
+// Whether a placement is clear of its own repeats, and of all the placed motifs.
+fn Layout.has_room(self, placement: Placement) -> Bool {
   proved require is_allowed(@design, placement)
   claim if result {
-    clears_repeats(@design, placement, placement, true) and every index, other in @placed {
-      index == ignored or clears_repeats(@design, placement, other, false)
-    }
+    clears_repeats(@design, placement, placement, true)
+      and every other in @placed { clears_repeats(@design, placement, other, false) }
   }
 
-  for index, other in @placed {
-    if index != ignored and not is_clear(@design, placement, other, is_itself: false) {
-      return false
-    }
-  }
-
-  is_clear(@design, placement, placement, is_itself: true)
+  @placed.all(other => is_clear(@design, placement, other, is_itself: false))
+    and is_clear(@design, placement, placement, is_itself: true)
 }
 
 // Places one of a motif's unplaced copies. Returns false if there's none left, or no room there.
@@ -101,23 +95,28 @@ pub fn Layout.place(edit self, motif: Size, pose: Size, at: Point) -> Bool {
   require motif < @design.motifs.size, pose < @design.motifs[motif].poses.size
   claim identical(@design, old @design)
   claim if result { @placed.size == (old @placed).size + 1 } else { identical(self, old self) }
-  claim every index, count in @unplaced { count <= (old @unplaced)[index] }
 
   placement = Placement { motif, pose, at: @design.tile.wrap(at) }
-  if @unplaced[motif] == 0 or not @has_room(placement, ignored: none) { return false }
+  if @unplaced[motif] == 0 or not @has_room(placement) { return false }
   @placed.push(placement)
   @unplaced[motif] -= 1
   true
 }
 
-// Moves and turns a placed motif. Returns false if there's no room there.
-pub fn Layout.move(edit self, index: Size, pose: Size, at: Point) -> Bool {
-  require index < @placed.size, pose < @design.motifs[@placed[index].motif].poses.size
-  claim identical(@design, old @design) and @unplaced == old @unplaced
-  claim result or identical(self, old self)
+// Takes a motif off the tile, and counts it as unplaced. The last placed motif takes its index.
+pub fn Layout.lift(edit self, index: Size) -> Placement {
+  require index < @placed.size
+  claim identical(@design, old @design)
 
-  placement = Placement { motif: @placed[index].motif, pose, at: @design.tile.wrap(at) }
-  if not @has_room(placement, ignored: index) { return false }
-  @placed[index] = placement
-  true
+  lifted = @placed.swap_remove(index)
+  @unplaced[lifted.motif] += 1
+  lifted
+}
+
+// Returns the index of a placed motif that leaves no room for a new one here.
+pub fn Layout.obstacle(self, motif: Size, pose: Size, at: Point) -> Int? {
+  require motif < @design.motifs.size, pose < @design.motifs[motif].poses.size
+
+  placement = Placement { motif, pose, at: @design.tile.wrap(at) }
+  @placed.find_where(other => not is_clear(@design, placement, other, is_itself: false))
 }

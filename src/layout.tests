@@ -28,23 +28,26 @@ test "no more are placed than were asked for" {
   expect not layout.place(0, 0, at_mm(50, 50))
 }
 
-test "a motif may move over its old spot and past an edge, but not onto another" {
+test "lifting an obstacle makes room, and counts it as unplaced" {
   var layout = samples.squares_at(:straight, [(1, 10), (50, 50)])
-  expect layout.move(0, 0, at_mm(-1, 10))
-  expect not layout.move(0, 0, at_mm(145, 50))
-  expect layout.placed.map(each => each.at) == [at_mm(99, 10), at_mm(50, 50)]
+  expect layout.obstacle(0, 0, at_mm(-1, 10)) == 0
+  expect layout.lift(0).at == at_mm(1, 10)
+  expect layout.unplaced == [1] and layout.obstacle(0, 0, at_mm(-1, 10)) is none
+  expect not layout.place(0, 0, at_mm(145, 50))
+  expect layout.place(0, 0, at_mm(-1, 10))
+  expect layout.placed.map(each => each.at) == [at_mm(50, 50), at_mm(99, 10)]
 }
 
-test "any places and moves leave a layout that the model accepts" (seed: u32) {
+test "any places and lifts leave a layout that the model accepts" (seed: u32) {
   var rng = random.new(seed)
   var layout = Layout(samples.any_design(edit rng))
   for _ in 0..60 {
     at = Point(rng.between(-200_000, 200_000), rng.between(-200_000, 200_000))
-    if layout.placed.is_empty() or rng.chance(0.5) {
+    if layout.placed.is_empty() or rng.chance(0.95) {
       motif = rng.below(layout.design.motifs.size)
       _ = layout.place(motif, rng.below(layout.design.motifs[motif].poses.size), at)
     } else {
-      _ = layout.move(rng.below(layout.placed.size), 0, at)
+      _ = layout.lift(rng.below(layout.placed.size))
     }
   }
 

@@ -75,9 +75,15 @@ pub fn Survey.changed_to(self, take layout: Layout) -> Survey {
 
   var readings = List<List<Reading>>(), blocked = List<List<Stretch>>()
   for index, placement in layout.placed {
-    if @layout.placed.get(index) == placement {
-      readings.push(@readings[index])
-      blocked.push(@blocked[index])
+    known: Int? = if @layout.placed.get(index) == placement {
+      index
+    } else {
+      @layout.placed.find(placement)
+    }
+
+    if known is some(earlier) {
+      readings.push(@readings[earlier])
+      blocked.push(@blocked[earlier])
     } else {
       readings.push(@inspector.readings(layout.design, placement))
       blocked.push(@inspector.blocked(layout.design, placement))

@@ -20,7 +20,8 @@ test "a survey that reuses measurements equals a fresh one" (seed: u32) {
   var layout = samples.any_layout(edit rng)
   before = Survey.of(layout)
   for index in 0..layout.placed.size by 2 {
-    _ = layout.move(index, 0, Point(rng.below(90_000), rng.below(90_000)))
+    lifted = layout.lift(index / 2)
+    _ = layout.place(lifted.motif, 0, Point(rng.below(90_000), rng.below(90_000)))
   }
 
   expect before.changed_to(layout).flaws == Survey(layout, before.inspector).flaws
