@@ -7,6 +7,7 @@ import system
 import ./design { InvalidDesign }
 import ./drawing
 import ./preview
+import ./repair
 import ./report
 import ./scatter
 import ./survey { Survey }
@@ -17,6 +18,7 @@ data Options {
   design: cli.File,
   folder: cli.File,
   seed: Int = 1,         // another seed gives another toss
+  tries: Size = 10_000,  // how many repairs to try
   repeats: Repeats = 4,  // how many tiles the preview shows each way
 }
 
@@ -31,13 +33,14 @@ fn run(options: Options) {
   source = io.read(options.design.path()) catch e { fail Failure.bad_input("{e}") }
   wanted = design.parse(source) catch InvalidDesign(e) { fail Failure.bad_input(e.message) }
   var rng = random.new(options.seed)
-  layout = scatter.toss(wanted, edit rng)
+  start = Survey.of(scatter.toss(wanted, edit rng))
+  outcome = repair.improve(start, options.tries, edit rng)
   {
     save(options, [
-      ("tile.svg", drawing.tile(layout)),
-      ("preview.svg", preview.draw(Survey.of(layout), options.repeats)),
+      ("tile.svg", drawing.tile(outcome.survey.layout)),
+      ("preview.svg", preview.draw(outcome.survey, options.repeats)),
     ])
-    io.write_stdout(report.counts(layout))
+    io.write_stdout(report.summary(start, outcome))
   } catch io.Error(e) {
     fail Failure.write_failed("{e}")
   }

@@ -1,11 +1,47 @@
 // What the command prints.
 import unicode
-import ./flaw { Band, Flaw, Twins }
+import ./flaw { Band, Category, Flaw, Twins }
 import ./geometry { Point, per_mm, rounded }
 import ./layout { Layout }
+import ./repair { Outcome }
 import ./survey { Survey }
 
-pub fn counts(layout: Layout) -> Text {
+const listed_flaws = 10
+
+pub fn summary(start: Survey, outcome: Outcome) -> Text {
+  end = outcome.survey
+  gauge = end.inspector.gauge
+  limits = """
+    Kept {outcome.kept} of {outcome.tried.with_noun("repair")} tried.
+    A hole is over {size(2 * gauge.hole_radius)} mm across. A lane is {size(gauge.lane_width)} mm wide and over {size(gauge.lane_length)} mm long.
+
+    """
+  [counts(end.layout), scores(start, end), limits, remaining(end)].join("\n")
+}
+
+fn scores(start: Survey, end: Survey) -> Text {
+  var rows: List<List<Text>> = [["Flaws", "Tossed", "Repaired"]]
+  for category in Category.all {
+    rows.push([category.title, "{start.count(category)}", "{end.count(category)}"])
+  }
+
+  rows.push(["Flaw score", "{start.score()}", "{end.score()}"])
+  unicode.format_table(rows, [:left, :right, :right])
+}
+
+fn remaining(survey: Survey) -> Text {
+  if survey.flaws.is_empty() { return "No flaws remain.\n" }
+  var text = "Remaining flaws, by score:\n"
+  for found in survey.flaws.sorted_by(each => -each.severity).first_items(listed_flaws) {
+    text += "{"{found.severity}".pad_start(6)}  {describe(survey, found)}\n"
+  }
+
+  unlisted = survey.flaws.size - listed_flaws
+  if unlisted > 0 { text += "The preview marks {unlisted} more.\n" }
+  text
+}
+
+fn counts(layout: Layout) -> Text {
   var rows: List<List<Text>> = [["Motif", "Requested", "Placed", "Unplaced"]]
   for index, motif in layout.design.motifs {
     placed = layout.placed.count(each => each.motif == index)

@@ -1,0 +1,43 @@
+import ./samples { at_mm, squares_at }
+import ./tile { Repeat }
+
+test "a better layout is kept, and a worse or an equal one isn't" {
+  (close, apart) =
+    (squares_at(:straight, [(10, 10), (25, 10)]), squares_at(:straight, [(10, 10), (60, 60)]))
+  var survey = Survey.of(close)
+  expect consider(edit survey, apart)
+  expect not consider(edit survey, close)
+  expect not consider(edit survey, apart)
+  expect survey.layout.placed == apart.placed
+}
+
+test "a lower score isn't kept if it costs a motif" {
+  var survey = Survey.of(squares_at(:straight, [(10, 10), (60, 60), (22, 10), (10, 22), (22, 22)]))
+  var fewer = copy survey.layout
+  _ = fewer.lift(4)
+  expect survey.changed_to(fewer).score() < survey.score()
+  expect not consider(edit survey, fewer)
+}
+
+test "repairs spread out a huddle" {
+  var rng = random.new(1)
+  start = Survey.of(squares_at(each(Repeat.all), samples.grid().map(((x, y)) => (x / 2, y / 2))))
+  outcome = improve(start, 500, edit rng)
+  expect outcome.survey.score() < start.score() / 20
+  samples.expect_sound(outcome.survey.layout)
+}
+
+test "an unplaced motif may fill a gap" {
+  var rng = random.new(1), layout = squares_at(:straight, samples.grid())
+  _ = layout.lift(5)
+  expect improve(Survey.of(layout), 200, edit rng).survey.layout.unplaced == [0]
+}
+
+test "repairs leave a sound layout, whose flaws are those of a fresh survey" (seed: u32) {
+  var rng = random.new(seed)
+  start = Survey.of(samples.any_layout(edit rng))
+  outcome = improve(start, 10, edit rng)
+  samples.expect_sound(outcome.survey.layout)
+  fresh = Survey(outcome.survey.layout, start.inspector)
+  expect fresh.flaws == outcome.survey.flaws and fresh.score() <= start.score() - outcome.kept
+}
