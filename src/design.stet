@@ -15,6 +15,8 @@ pub data Pose { degrees: F64, outline: Outline }
 
 pub data Motif { name: Text, color: Color, quantity: Size, poses: List<Pose> } where poses.size > 0
 
+pub fn Motif.area(self) -> F64 { @poses[0].outline.area() }
+
 pub data Design { tile: Tile, clearance: Int, background: Color, motifs: List<Motif> }
   where clearance >= 1
 

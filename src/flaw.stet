@@ -40,12 +40,13 @@ pub data Hole { center: Point, radius: Int }
 pub data Band { from: Point, to: Point, width: Int, is_endless: Bool }
 
 // A strip that's as long as a lane would meet this many motifs, on average.
-const motifs_missed_by_a_lane = 3.5
+const motifs_missed_by_a_lane = 2.5
 
 // What counts as a flaw depends on how busy the print is, since a gap that's glaring in a packed
 // print is ordinary in a sparse one.
 pub data Gauge {
-  spacing: Int,  // This is the distance between motifs, if they stood in a square grid.
+  spacing: Int,       // This is the distance between motifs, if they stood in a square grid.
+  motif_radius: F64,  // A disc of this radius has the area of the average motif.
   hole_radius: Int,
   lane_width: Int,
   lane_length: Int,
@@ -55,8 +56,7 @@ pub data Gauge {
 pub fn Gauge.of(layout: Layout) -> Gauge {
   // A blank tile is measured as if it had one dot.
   count = F64(max(layout.placed.size, 1))
-  var ink = 0.0
-  for placement in layout.placed { ink += placement.outline(layout.design).area() }
+  ink = max(layout.placed.sum(each => layout.design.motifs[each.motif].area()), 1.0)
   spacing = (F64(layout.design.tile.area()) / count).sqrt()
   motif_radius = (ink / count / pi).sqrt()
 
@@ -65,7 +65,7 @@ pub fn Gauge.of(layout: Layout) -> Gauge {
   lane_width = hole_radius * 2 / 3
   free_path = spacing * spacing / (F64(lane_width) + 2.0 * motif_radius)
   lane_length = rounded(motifs_missed_by_a_lane * free_path)
-  Gauge { spacing: rounded(spacing), hole_radius, lane_width, lane_length }
+  Gauge { spacing: rounded(spacing), motif_radius, hole_radius, lane_width, lane_length }
 }
 
 // Returns `full` for each `limit` of excess, rounded up.

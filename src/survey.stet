@@ -39,7 +39,7 @@ fn Inspector.flaws(
   readings: [List<Reading>],
   blocked: [List<Stretch>],
 ) -> List<Flaw> {
-  @holes.find(readings) + @lanes.find(blocked) + twins.find(layout, @directions)
+  @holes.find(readings) + @lanes.find(blocked) + twins.find(layout, @gauge, @directions)
 }
 
 pub type Survey {

@@ -1,24 +1,17 @@
 // Finds where the copies of one motif clump together, or line up in a stripe.
 import graph { UnionFind }
+import math { pi }
 import ./direction { Direction }
-import ./flaw { Band, Flaw, Severity, Twins, severity }
+import ./flaw { Band, Flaw, Gauge, Severity, Twins, severity }
 import ./geometry { Edge, rounded }
 import ./layout { Layout }
-
-// These are shares of the twins' spacing.
-const clump_distance = 0.7
-const stripe_width = 0.33
 
 const link_severity = 300
 const lineup_severity = 200
 
-pub fn find(layout: Layout, directions: [Direction]) -> List<Flaw> {
-  var families = List.filled_by(layout.design.motifs.size, motif => Twins { motif, members: [] })
-  for index, placement in layout.placed { families[placement.motif].members.push(index) }
-
+pub fn find(layout: Layout, gauge: Gauge, directions: [Direction]) -> List<Flaw> {
   var flaws = List<Flaw>()
-  for family in families {
-    if family.members.size < 2 { continue }
+  for family in families(layout, gauge) {
     flaws.append(clumps(layout, family))
     for way in directions { flaws.append(stripes(layout, family, way)) }
   }
@@ -26,17 +19,45 @@ pub fn find(layout: Layout, directions: [Direction]) -> List<Flaw> {
   flaws
 }
 
-// The distance between twins, if they stood in a square grid.
-fn spacing(layout: Layout, family: Twins) -> F64 {
-  (F64(layout.design.tile.area()) / F64(family.members.size)).sqrt()
+// All the placed copies of a motif that has two or more.
+type Family {
+  motif: Size,
+  members: List<Size>,
+  spacing: F64,     // This is the distance between them, if they stood in a square grid.
+  prominence: F64,  // This is their width, as a multiple of the average motif's.
+}
+
+fn families(layout: Layout, gauge: Gauge) -> List<Family> {
+  var by_motif = List.filled_by(layout.design.motifs.size, _ => List<Size>())
+  for index, placement in layout.placed { by_motif[placement.motif].push(index) }
+
+  var all = List<Family>()
+  for motif, members in by_motif {
+    if members.size < 2 { continue }
+    spacing = (F64(layout.design.tile.area()) / F64(members.size)).sqrt()
+    radius = (layout.design.motifs[motif].area() / pi).sqrt()
+    all.push(Family { motif, members, spacing, prominence: radius / gauge.motif_radius })
+  }
+
+  all
+}
+
+// The eye follows the largest motifs, so they have to be spread more evenly than the fillers.
+fn Family.clump_distance(self) -> Int { rounded(min(0.5 + 0.2 * @prominence, 0.9) * @spacing) }
+
+fn Family.stripe_width(self) -> Int { rounded(0.33 * @spacing) }
+
+// A flaw among the smallest motifs counts for half as much as one among average motifs.
+fn Family.weighted(self, full: Int) -> Int {
+  rounded(F64(full) * (1.0 + @prominence * @prominence) / 2.0)
 }
 
 // Two twins that are too close.
 type Link { first: Size, second: Size, edge: Edge, severity: Severity }
 
-fn close_pairs(layout: Layout, family: Twins) -> List<Link> {
+fn close_pairs(layout: Layout, family: Family) -> List<Link> {
   tile = layout.design.tile
-  limit = rounded(clump_distance * spacing(layout, family))
+  limit = family.clump_distance()
 
   // Each twin looks to its right, and on around the seam, until the others are out of reach.
   order = family.members.sorted_by(index => layout.placed[index].at.x)
@@ -57,14 +78,19 @@ fn close_pairs(layout: Layout, family: Twins) -> List<Link> {
       // Twins that face the same way stand out more.
       full = if a.pose == b.pose { link_severity * 3 / 2 } else { link_severity }
       edge = Edge { from: a.at, to: a.at.plus(step) }
-      links.push(Link { first, second, edge, severity: severity(shortfall, limit, full) })
+      links.push(Link {
+        first,
+        second,
+        edge,
+        severity: severity(shortfall, limit, family.weighted(full)),
+      })
     }
   }
 
   links
 }
 
-fn clumps(layout: Layout, family: Twins) -> List<Flaw> {
+fn clumps(layout: Layout, family: Family) -> List<Flaw> {
   links = close_pairs(layout, family)
   var sets = UnionFind(), groups = Map<Size, List<Link>>()
   for link in links { _ = sets.union(link.first, link.second) }
@@ -91,9 +117,9 @@ fn Lineup.across(self, rank: Int) -> F64 {
 }
 
 // A stripe is a narrow, endless band that holds twice its fair share of twins, and one more.
-fn stripes(layout: Layout, family: Twins, way: Direction) -> List<Flaw> {
+fn stripes(layout: Layout, family: Family, way: Direction) -> List<Flaw> {
   count = family.members.size
-  width = rounded(stripe_width * spacing(layout, family))
+  width = family.stripe_width()
   fair_share = F64(count * width) / way.period
   crowd = rounded((2.0 * fair_share).ceil()) + 1
   var lineup = Lineup {
@@ -139,7 +165,7 @@ fn stripes(layout: Layout, family: Twins, way: Direction) -> List<Flaw> {
 
     flaws.push(Flaw {
       kind: :stripe(twins, band),
-      severity: severity(total_slack, width, lineup_severity),
+      severity: severity(total_slack, width, family.weighted(lineup_severity)),
     })
   }
 

@@ -1,17 +1,12 @@
 import random
 import ./samples { at_mm, squares_at }
 
-fn first_family(layout: Layout) -> Twins {
-  var members = List<Size>()
-  for index, placement in layout.placed {
-    if placement.motif == 0 { members.push(index) }
-  }
-
-  Twins { motif: 0, members }
+fn flaws_in(layout: Layout) -> List<Flaw> {
+  find(layout, Gauge.of(layout), direction.all(layout.design.tile))
 }
 
 fn described(layout: Layout) -> List<Text> {
-  find(layout, direction.all(layout.design.tile)).map(found => match found.kind {
+  flaws_in(layout).map(found => match found.kind {
     :clump(twins, _) => "clump {twins.members.sorted()}"
     :stripe(twins, band) => {
       step = band.to.minus(band.from)
@@ -40,8 +35,7 @@ test "twins that are well apart may still make a stripe" {
 
 test "a stripe's band covers its twins" {
   layout = squares_at(:straight, [(10, 38), (60, 42)])
-  [Flaw { kind: :stripe(_, band), .. }] =
-    find(layout, direction.all(layout.design.tile)) else panic("expected a stripe")
+  [Flaw { kind: :stripe(_, band), .. }] = flaws_in(layout) else panic("expected a stripe")
   expect band.from == at_mm(0, 40) and band.to == at_mm(100, 40)
 }
 
@@ -53,9 +47,8 @@ test "staggered twins and a lone motif are no flaw" {
 test "the sweep finds each close pair once" (seed: u32) {
   var rng = random.new(seed)
   layout = samples.any_layout(edit rng)
-  family = first_family(layout)
-  if family.members.size < 2 { return }
-  limit = rounded(clump_distance * spacing(layout, family))
+  family = rng.choice(families(layout, Gauge.of(layout))) else return
+  limit = family.clump_distance()
   var expected = List<(Int, Int)>()
   for i in family.members {
     for j in family.members {
@@ -67,4 +60,11 @@ test "the sweep finds each close pair once" (seed: u32) {
   links = close_pairs(layout, family)
   expect links.map(link => (min(link.first, link.second), max(link.first, link.second))).sorted()
     == expected
+}
+
+test "large twins have to be farther apart than small ones, and count for more" {
+  small = Family { motif: 0, members: [], spacing: 1000.0, prominence: 0.4 }
+  large = Family { ..small, prominence: 3.0 }
+  expect small.clump_distance() == 580 and large.clump_distance() == 900
+  expect small.weighted(100) == 58 and large.weighted(100) == 500
 }
