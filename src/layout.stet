@@ -87,7 +87,14 @@ fn Layout.has_room(self, placement: Placement) -> Bool {
   }
 
   @placed.all(other => is_clear(@design, placement, other, is_itself: false))
+    and clears_next_repeats(@design, placement.outline(@design))
     and is_clear(@design, placement, placement, is_itself: true)
+}
+
+// This turns away a motif that dwarfs the tile, before its millions of repeats are listed.
+fn clears_next_repeats(design: Design, outline: Outline) -> Bool {
+  outline.clears(outline, design.tile.shift(1, 0), design.clearance)
+    and outline.clears(outline, design.tile.shift(0, 1), design.clearance)
 }
 
 // Places one of a motif's unplaced copies. Returns false if there's none left, or no room there.

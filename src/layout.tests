@@ -1,5 +1,6 @@
 import random
 import ./samples { at_mm, squares }
+import ./tile { Tile }
 
 test "clearance is kept across a straight seam and a corner" {
   var layout = Layout(squares(:straight, 9))
@@ -21,6 +22,12 @@ test "in a half-drop, the neighbor across a side seam is half a tile down" {
 test "a motif isn't placed if it would crowd its own repeat" {
   var layout = Layout(Design { ..squares(:straight, 1), clearance: each(90_000, 90_001) })
   expect layout.place(0, 0, at_mm(50, 50)) == (layout.design.clearance == 90_000)
+}
+
+test "a motif that would crowd millions of its repeats is refused at once" {
+  speck = Tile { width: 1000, height: 1000, repeat: :straight }
+  var layout = Layout(Design { ..squares(:straight, 1), tile: speck, clearance: 10_000_000 })
+  expect not layout.place(0, 0, origin)
 }
 
 test "no more are placed than were asked for" {
