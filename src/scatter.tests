@@ -19,3 +19,13 @@ test "tossed designs are sound by the model" {
   var rng = random.new(each(0..20))
   samples.expect_sound(toss(samples.any_design(edit rng), edit rng))
 }
+
+test "twins land well apart when there's room" {
+  var rng = random.new(each(0..5))
+  layout = toss(samples.squares(:half_drop, 9), edit rng)
+  for i, a in layout.placed {
+    expect layout.placed[..i].all(
+      b => layout.design.tile.shortest_step(a.at, b.at).length() > 22_000.0
+    )
+  }
+}
