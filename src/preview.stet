@@ -47,9 +47,6 @@ pub fn draw(survey: Survey, repeats: Int) -> Html {
   })
 
   marks = survey.flaws.map(each => mark(survey, each, pixel))
-  middle = (repeats - 1) / 2
-  corner = design.tile.shift(middle, 0)
-  corner_y = middle * design.tile.height + corner.y % design.tile.height
 
   """
     <svg xmlns='http://www.w3.org/2000/svg' width='{page_width}' height='{page_height}' viewBox='0 0 {page_width} {page_height}'>
@@ -59,11 +56,19 @@ pub fn draw(survey: Survey, repeats: Int) -> Html {
     <rect width='{mm(bolt.right)}' height='{mm(bolt.bottom)}' fill='{design.background}'/>
     {layer(:motifs, motifs, design.tile, bolt)}
     {layer(:flaws, marks, design.tile, bolt)}
-    <rect x='{mm(corner.x)}' y='{mm(corner_y)}' width='{mm(design.tile.width)}' height='{mm(design.tile.height)}'
-      fill='none' stroke='#888' stroke-width='{mm(pixel)}' stroke-dasharray='{mm(6 * pixel)}'/>
+    {frame(design.tile, (repeats - 1) / 2, pixel)}
     </svg>
     </svg>
 
+    """
+}
+
+// Outlines the tile that's `index` tiles across and down.
+fn frame(tile: Tile, index: Int, pixel: Int) -> Html {
+  (x, y) = (index * tile.width, index * tile.height + index % 2 * tile.drop())
+  """
+    <rect x='{mm(x)}' y='{mm(y)}' width='{mm(tile.width)}' height='{mm(tile.height)}'
+      fill='none' stroke='#888' stroke-width='{mm(pixel)}'/>
     """
 }
 
@@ -91,9 +96,13 @@ fn mark(survey: Survey, found: Flaw, pixel: Int) -> Stamp {
   }
 
   color = ink(found.category())
+
+  // A flaw that's barely over its limit gets a faint mark.
+  opacity = F64(min(40 + found.severity, 100)) / 100.0
   whole = combined(parts)
   art: Html = """
-    <g class='{found.category()}' fill='{color}' fill-opacity='0.2' stroke='{color}' stroke-width='{mm(2 * pixel)}'>
+    <g class='{found.category()}' opacity='{opacity}'
+      fill='{color}' fill-opacity='0.2' stroke='{color}' stroke-width='{mm(2 * pixel)}'>
     <title>{report.describe(survey, found)}</title>
     {whole.art}</g>
 
