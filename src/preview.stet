@@ -151,7 +151,8 @@ fn legend(survey: Survey) -> Html {
   }
 
   tile = survey.layout.design.tile
-  heading = "{mm(tile.width)} × {mm(tile.height)} mm {tile.repeat.title} repeat, flaw score {survey.score()}"
+  heading =
+    "{mm(tile.width)} × {mm(tile.height)} mm {tile.repeat.title} repeat, flaw score {survey.score}"
   """
     <g font-family='sans-serif' font-size='18' fill='#333'>
     <text x='{margin}' y='44' font-size='26'>{heading}</text>

@@ -15,7 +15,7 @@ fn consider(edit survey: Survey, take proposal: Layout) -> Bool {
   proved require identical(proposal.design, survey.layout.design)
 
   // A repair is kept only if it lowers the flaw score.
-  claim if result { survey.score() < (old survey).score() } else { identical(survey, old survey) }
+  claim if result { survey.score < (old survey).score } else { identical(survey, old survey) }
 
   // A clump is never mended by leaving a motif off.
   claim loses_nothing((old survey).layout, survey.layout)
@@ -25,7 +25,7 @@ fn consider(edit survey: Survey, take proposal: Layout) -> Bool {
   }
 
   changed = survey.changed_to(proposal)
-  if changed.score() >= survey.score() { return false }
+  if changed.score >= survey.score { return false }
   survey = changed
   true
 }
@@ -35,12 +35,14 @@ pub data Outcome { survey: Survey, tried: Int, kept: Int }
 // Stops early if no flaw is left.
 pub fn improve(start: Survey, tries: Size, edit rng: Rng) -> Outcome {
   claim 0 <= result.kept <= result.tried <= tries
-  claim result.survey.score() <= start.score() - result.kept
+  claim result.survey.score <= start.score - result.kept
   claim if result.kept == 0 { identical(result.survey, start) }
   claim loses_nothing(start.layout, result.survey.layout)
 
   var survey = copy start, tried = 0, kept = 0
   while tried < tries and not survey.flaws.is_empty() {
+    invariant survey.score <= start.score - kept
+
     tried += 1
     proposal = moves.propose(survey, edit rng) else continue
     if consider(edit survey, proposal) { kept += 1 }

@@ -15,7 +15,7 @@ test "a lower score isn't kept if it costs a motif" {
   var survey = Survey.of(squares_at(:straight, [(10, 10), (60, 60), (22, 10), (10, 22), (22, 22)]))
   var fewer = copy survey.layout
   _ = fewer.lift(4)
-  expect survey.changed_to(fewer).score() < survey.score()
+  expect survey.changed_to(fewer).score < survey.score
   expect not consider(edit survey, fewer)
 }
 
@@ -23,7 +23,7 @@ test "repairs spread out a huddle" {
   var rng = random.new(1)
   start = Survey.of(squares_at(each(Repeat.all), samples.grid().map(((x, y)) => (x / 2, y / 2))))
   outcome = improve(start, 500, edit rng)
-  expect outcome.survey.score() < start.score() / 20
+  expect outcome.survey.score < start.score / 20
   samples.expect_sound(outcome.survey.layout)
 }
 
@@ -39,5 +39,5 @@ test "repairs leave a sound layout, whose flaws are those of a fresh survey" (se
   outcome = improve(start, 10, edit rng)
   samples.expect_sound(outcome.survey.layout)
   fresh = Survey(outcome.survey.layout, start.inspector)
-  expect fresh.flaws == outcome.survey.flaws and fresh.score() <= start.score() - outcome.kept
+  expect fresh.flaws == outcome.survey.flaws and fresh.score <= start.score - outcome.kept
 }

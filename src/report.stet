@@ -25,7 +25,7 @@ fn scores(start: Survey, end: Survey) -> Text {
     rows.push([category.title, "{start.count(category)}", "{end.count(category)}"])
   }
 
-  rows.push(["Flaw score", "{start.score()}", "{end.score()}"])
+  rows.push(["Flaw score", "{start.score}", "{end.score}"])
   unicode.format_table(rows, [:left, :right, :right])
 }
 

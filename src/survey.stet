@@ -46,6 +46,7 @@ pub type Survey {
   pub readonly layout: Layout,
   pub readonly inspector: Inspector,
   pub readonly flaws: List<Flaw>,
+  pub readonly score: Int,
   // These are kept for each placed motif, so that a repair only measures those that it moves.
   readings: List<List<Reading>>,
   blocked: List<List<Stretch>>,
@@ -57,13 +58,15 @@ pub type Survey {
       and @blocked[index] == @inspector.blocked(@layout.design, placement)
   }
   claim @flaws == @inspector.flaws(@layout, @readings, @blocked)
+  claim @score == @flaws.sum(each => each.severity)
 
 pub fn Survey.new(take layout: Layout, inspector: Inspector) -> Survey {
   claim identical(result.layout, old layout)
 
   readings = layout.placed.map(placement => inspector.readings(layout.design, placement))
   blocked = layout.placed.map(placement => inspector.blocked(layout.design, placement))
-  Survey { flaws: inspector.flaws(layout, readings, blocked), layout, inspector, readings, blocked }
+  flaws = inspector.flaws(layout, readings, blocked)
+  Survey { layout, inspector, flaws, score: total(flaws), readings, blocked }
 }
 
 pub fn Survey.of(layout: Layout) -> Survey { Survey(layout, Inspector.suited_to(layout)) }
@@ -91,10 +94,10 @@ pub fn Survey.changed_to(self, take layout: Layout) -> Survey {
   }
 
   flaws = @inspector.flaws(layout, readings, blocked)
-  Survey { layout, inspector: @inspector, flaws, readings, blocked }
+  Survey { layout, inspector: @inspector, flaws, score: total(flaws), readings, blocked }
 }
 
-pub fn Survey.score(self) -> Int { @flaws.sum(each => each.severity) }
+fn total(flaws: [Flaw]) -> Int { flaws.sum(each => each.severity) }
 
 pub fn Survey.count(self, category: Category) -> Int {
   @flaws.count(each => each.category() == category)

@@ -6,13 +6,13 @@ test "a huddle scores worse than a grid, and a grid worse than a stagger" {
   huddle = samples.grid().map(((x, y)) => (x * 3 / 5, y * 3 / 5))
   stagger = List.filled_by(16, i => (i * 100 / 16, i * 700 / 16))
   scores = [stagger, samples.grid(), huddle].map(
-    centers => Survey.of(samples.squares_at(:straight, centers)).score()
+    centers => Survey.of(samples.squares_at(:straight, centers)).score
   )
   expect scores[0] < scores[1] < scores[2]
 }
 
 test "a blank tile is flawed" {
-  expect Survey.of(samples.squares_at(:straight, [])).score() > 0
+  expect Survey.of(samples.squares_at(:straight, [])).score > 0
 }
 
 test "a survey that reuses measurements equals a fresh one" (seed: u32) {
