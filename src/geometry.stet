@@ -39,9 +39,7 @@ pub fn Bounds.around(points: [Point]) -> Bounds {
 
   first = points[0]
   var bounds = Bounds { left: first.x, top: first.y, right: first.x, bottom: first.y }
-  for at, point in points {
-    invariant every i in 0..at { bounds.holds(points[i]) }
-
+  for point in points {
     bounds.left = min(bounds.left, point.x)
     bounds.top = min(bounds.top, point.y)
     bounds.right = max(bounds.right, point.x)

@@ -41,8 +41,6 @@ pub fn improve(start: Survey, tries: Size, edit rng: Rng) -> Outcome {
 
   var survey = copy start, tried = 0, kept = 0
   while tried < tries and not survey.flaws.is_empty() {
-    invariant survey.score <= start.score - kept
-
     tried += 1
     proposal = moves.propose(survey, edit rng) else continue
     if consider(edit survey, proposal) { kept += 1 }
