@@ -31,7 +31,10 @@ type Failure = bad_input(Text) | write_failed(Text)
 
 fn run(options: Options) {
   source = io.read(options.design.path()) catch e { fail Failure.bad_input("{e}") }
-  wanted = design.parse(source) catch InvalidDesign(e) { fail Failure.bad_input(e.message) }
+  wanted = design.parse(source) catch InvalidDesign(e) {
+    fail Failure.bad_input("{options.design.text()}: {e.message}")
+  }
+
   var rng = random.new(options.seed)
   start = Survey.of(scatter.toss(wanted, edit rng))
   outcome = repair.improve(start, options.tries, edit rng)

@@ -30,10 +30,31 @@ test "it writes the tile, and accounts for every motif" with scenarios {
   })
 }
 
+test "it reports the score before and after the repairs, and the preview has the second"
+    with scenarios {
+  tries = each(0, 100)
+  with_tool(() => {
+    printed = run_command("design.json out --tries {tries}").stdout
+    row = printed.lines().first_where(line => line.starts_with("Flaw score")) else panic("no score")
+    [tossed, repaired] = row.words().filter_map(word => word.to_int()) else panic("not two scores")
+    expect if tries == 0 { repaired == tossed } else { repaired < tossed }
+    expect saved("out/preview.svg").contains("flaw score {repaired}<")
+  })
+}
+
+test "a design with nothing that fits gives a blank tile" with scenarios {
+  with_tool(() => {
+    write_file("design.json", sample.replace(`"clearance": 2`, `"clearance": 10000`))
+    run = run_command("design.json out")
+    expect run.exit_code == 0 and run.stdout.contains("dart          12       0        12")
+    expect not saved("out/tile.svg").contains("<polygon")
+  })
+}
+
 test "the seed decides the toss" with scenarios {
   with_tool(() => {
     for rest in ["a --seed 5", "b --seed 5", "c --seed 6"] {
-      expect run_command("design.json {rest}").exit_code == 0
+      expect run_command("design.json {rest} --tries 200").exit_code == 0
     }
 
     expect saved("a/tile.svg") == saved("b/tile.svg")
@@ -47,7 +68,7 @@ test "bad input exits with 2, and a failed write with 3" with scenarios {
       == CommandResult { exit_code: 2, stderr: "toss: \"x\": no such file or folder\n" }
     write_file("twice.json", sample.replace("slab", "dart"))
     expect run_command("twice.json out")
-      == CommandResult { exit_code: 2, stderr: "toss: two motifs are named dart\n" }
+      == CommandResult { exit_code: 2, stderr: "toss: twice.json: two motifs are named dart\n" }
     expect read_file("out/tile.svg") is none
     expect run_command("design.json twice.json").exit_code == 3
   })
