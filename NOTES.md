@@ -14,3 +14,19 @@
 4. A motif is only turned by a rotation that I allowed.
 5. The tile is seamless: whatever leaves by one edge comes back where my repeat says it should.
 6. A hole or a lane that's marked on the preview is really empty.
+
+## Other rules
+- Lengths are rounded to a micrometer, and the tile's sides to two. A side is at least 1 mm.
+- A gap of exactly the clearance is enough. With a clearance of 0, motifs still don't touch.
+- The largest motifs are placed first, so they get the room on an overfull tile.
+- "Unplaced" means that a random search found no room, and not that no packing exists.
+- A repair moves one motif, and may push up to three others aside. It may also put an unplaced motif
+  in a hole or a lane.
+- The limits for holes and lanes are set by the first toss, and stay the same during the repairs.
+- A void of over twice the hole limit is reported as several holes.
+- Lanes and stripes are sought in twelve directions: down, across, and the ten slants in which the
+  print repeats soonest.
+- Flaws among large twins score more, and so do close twins that have the same rotation.
+- A copy isn't the twin of its own repeats, since no move could part them.
+- The same design and options give the same pictures. They replace any that are in the folder.
+- A design with an unknown field, or two motifs of one name, is refused.
