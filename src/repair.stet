@@ -17,7 +17,8 @@ fn consider(edit survey: Survey, take proposal: Layout) -> Bool {
   // A repair is kept only if it lowers the flaw score.
   claim if result { survey.score < (old survey).score } else { identical(survey, old survey) }
 
-  // A clump is never mended by leaving a motif off.
+  // The score is never lowered by easing the limits, or by leaving a motif off.
+  claim identical(survey.inspector, (old survey).inspector)
   claim loses_nothing((old survey).layout, survey.layout)
 
   for motif, count in proposal.unplaced {
@@ -37,6 +38,7 @@ pub fn improve(start: Survey, tries: Size, edit rng: Rng) -> Outcome {
   claim 0 <= result.kept <= result.tried <= tries
   claim result.survey.score <= start.score - result.kept
   claim if result.kept == 0 { identical(result.survey, start) }
+  claim identical(result.survey.inspector, start.inspector)
   claim loses_nothing(start.layout, result.survey.layout)
 
   var survey = copy start, tried = 0, kept = 0

@@ -19,6 +19,9 @@ pub fn Tile.area(self) -> Int { @width * @height }
 
 // How far each column is below the one on its left.
 pub fn Tile.drop(self) -> Int {
+  // In a half-drop, two columns slide by exactly one tile, so alternate columns line up.
+  claim 2 * result == if @repeat is :half_drop { @height } else { 0 }
+
   match @repeat {
     :straight => 0
     :half_drop => @height / 2
