@@ -1,0 +1,41 @@
+#!/usr/bin/env python3
+"""Runs the built program with all of its tries, and counts the holes and lanes that it reports."""
+import json
+import os
+import subprocess
+from pathlib import Path
+
+OCTAGON = [(0.3, 0), (0.7, 0), (1, 0.3), (1, 0.7), (0.7, 1), (0.3, 1), (0, 0.7), (0, 0.3)]
+SQUARE = [(0, 0), (1, 0), (1, 1), (0, 1)]
+
+
+def motif(name, quantity, shape, size):
+    return {"name": name, "quantity": quantity, "points": [[x * size, y * size] for x, y in shape]}
+
+
+def design(side, repeat, *motifs):
+    tile = {"width": side, "height": side, "repeat": repeat}
+    return {"tile": tile, "clearance": 3, "motifs": motifs}
+
+
+def count_gaps(wanted, seed):
+    """Returns (holes, lanes) as tossed, and (holes, lanes) as repaired."""
+    Path("design.json").write_text(json.dumps(wanted))
+    command = [os.environ["PROGRAM"], "design.json", "out", "--seed", str(seed)]
+    holes, lanes = (
+        [int(word) for word in line.split()[-2:]]
+        for line in subprocess.check_output(command).decode().splitlines()
+        if line.startswith(("Holes", "Empty lanes"))
+    )
+    return zip(holes, lanes)
+
+
+def check(wanted, most_left):
+    for seed in 1, 2, 3:
+        tossed, repaired = count_gaps(wanted, seed)
+        assert min(tossed) > 0 and max(repaired) <= most_left, (tossed, repaired, seed, wanted)
+
+
+check(design(150, "half-drop", motif("rose", 1, OCTAGON, 80), motif("dot", 50, SQUARE, 3)), 10)
+check(design(150, "straight", motif("rose", 1, OCTAGON, 70), motif("dot", 60, SQUARE, 2)), 10)
+check(design(300, "half-drop", motif("rose", 4, OCTAGON, 80), motif("dot", 200, SQUARE, 3)), 25)
