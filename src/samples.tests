@@ -1,4 +1,5 @@
 // Designs and layouts that several modules' tests use.
+import math { tau }
 import random { Rng }
 import vectors { vec2 }
 import ./design { Design, Motif, Pose }
@@ -59,6 +60,54 @@ pub fn any_layout(edit rng: Rng) -> Layout {
   }
 
   layout
+}
+
+fn round_motif(name: Str, quantity: Size, radius: Int) -> Motif {
+  outline = Outline(List.filled_by(12, i => {
+    angle = tau * F64(i) / 12.0
+    Point.nearest(F64(radius) * angle.cos(), F64(radius) * angle.sin())
+  }))
+
+  Motif { name, color: "#000", quantity, poses: [Pose { degrees: 0.0, outline }] }
+}
+
+const dots_per_row = 12
+const dot_rows = 16
+const dot_step = Point { x: 10_000, y: 8660 }
+
+// Pin dots, and then flowers of up to three sizes, which may cover half of the tile.
+pub fn any_dotted_design(edit rng: Rng) -> Design {
+  var motifs: List<Motif> = [round_motif("dot", dots_per_row * dot_rows, rng.between(50, 500))]
+  for index in 0..rng.between(1, 3) {
+    motifs.push(round_motif("flower {index}", rng.between(1, 3), rng.between(1000, 30_000)))
+  }
+
+  repeat: Repeat = if rng.chance(0.5) { :straight } else { :half_drop }
+  tile = Tile { width: dots_per_row * dot_step.x, height: dot_rows * dot_step.y, repeat }
+  Design { tile, clearance: 1, background: "#fff", motifs }
+}
+
+// Each of these is 10 mm from six others, which is as even as a ground can be.
+fn dot_spot(index: Int) -> Point {
+  (column, row) = (index % dots_per_row, index / dots_per_row)
+  Point(column * dot_step.x + row % 2 * dot_step.x / 2, row * dot_step.y)
+}
+
+// Puts a dotted design's dots on every spot that has room.
+pub fn with_even_dots(take layout: Layout) -> Layout {
+  for index in 0..dots_per_row * dot_rows { _ = layout.place(0, 0, dot_spot(index)) }
+  layout
+}
+
+// Flowers on an even ground of pin dots.
+pub fn any_dotted_layout(edit rng: Rng) -> Layout {
+  var layout = Layout(any_dotted_design(edit rng))
+  for _ in 0..20 {
+    flower = rng.between(1, layout.design.motifs.size - 1)
+    _ = layout.place(flower, 0, dot_spot(rng.below(dots_per_row * dot_rows)))
+  }
+
+  with_even_dots(layout)
 }
 
 // The placed polygons in one tile of the bolt, worked out from the spec's words.

@@ -2,6 +2,7 @@
 """Runs the built program with all of its tries, and counts the holes and lanes that it reports."""
 import json
 import os
+import random
 import subprocess
 from pathlib import Path
 
@@ -39,3 +40,15 @@ def check(wanted, most_left):
 check(design(150, "half-drop", motif("rose", 1, OCTAGON, 80), motif("dot", 50, SQUARE, 3)), 10)
 check(design(150, "straight", motif("rose", 1, OCTAGON, 70), motif("dot", 60, SQUARE, 2)), 10)
 check(design(300, "half-drop", motif("rose", 4, OCTAGON, 80), motif("dot", 200, SQUARE, 3)), 25)
+
+# Whatever the mix of sizes, repairs can even a print out, so few of its gaps are left as flaws.
+rng = random.Random(1)
+for seed in range(16):
+    motifs = [
+        motif("rose", rng.randint(1, 2), OCTAGON, rng.randint(30, 65)),
+        motif("bud", rng.randint(0, 6), rng.choice([OCTAGON, SQUARE]), rng.randint(6, 20)),
+        motif("dot", rng.randint(10, 60), SQUARE, rng.uniform(0.5, 4)),
+    ]
+    wanted = design(150, rng.choice(["straight", "half-drop"]), *motifs)
+    _, repaired = count_gaps(wanted, seed)
+    assert max(repaired) <= sum(each["quantity"] for each in motifs) / 8, (repaired, seed, wanted)
