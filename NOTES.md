@@ -1,10 +1,9 @@
 # Notes
 
 ## Open questions
-- The spec doesn't say how large a gap must be to count as a hole or a lane, or how flaws add up to
-  a score. The limits here were chosen by eye, and scale with the design. Should a designer be able
-  to set them?
-- "Twins" is read as copies of the same motif, however they're turned.
+- Clumps and stripes are judged against an even spread over the whole tile. Where flowers cover some
+  60% of it or more, the dots in the pockets and channels between them are reported as clumps and
+  stripes, however evenly they fill those. Should they be excused?
 
 ## Rules that must always hold
 1. Motifs keep their clearance across every seam, from each other and from their own repeats.
@@ -14,6 +13,7 @@
 4. A motif is only turned by a rotation that I allowed.
 5. The tile is seamless: whatever leaves by one edge comes back where my repeat says it should.
 6. A hole or a lane that's marked on the preview is really empty.
+7. The ordinary gaps of an even print aren't flaws, whatever its mix of sizes.
 
 ## Other rules
 - Lengths are rounded to a micrometer, and the tile's sides to two. A side is at least 1 mm.
@@ -23,6 +23,9 @@
 - A repair moves one motif, and may push up to three others aside. It may also put an unplaced motif
   in a hole or a lane.
 - The limits for holes and lanes are set by the first toss, and stay the same during the repairs.
+- Motifs with no copy placed don't affect the limits, and a motif's size is taken from its area.
+- The more of a dotted ground that flowers cover, the more the limits err toward leaving a gap
+  unmarked. At half of the tile, they're up to a sixth larger than for the same ground alone.
 - A void of over twice the hole limit is reported as several holes.
 - Lanes and stripes are sought in twelve directions: down, across, and the ten slants in which the
   print repeats soonest.

@@ -39,6 +39,9 @@ pub data Hole { center: Point, radius: Int }
 // A straight strip, given by its center line. An endless one joins its own repeats.
 pub data Band { from: Point, to: Point, width: Int, is_endless: Bool }
 
+// In a square grid, the middle of a gap is about this many spacings from the centers around it.
+const reach_to_gap = 0.7
+
 // A strip that's as long as a lane would meet this many motifs, on average.
 const motifs_missed_by_a_lane = 2.5
 
@@ -54,16 +57,23 @@ pub data Gauge {
 
 // This depends on which motifs are placed, and not on where they are.
 pub fn Gauge.of(layout: Layout) -> Gauge {
-  // A blank tile is measured as if it had one dot.
-  count = F64(max(layout.placed.size, 1))
-  ink = max(layout.placed.sum(each => layout.design.motifs[each.motif].area()), 1.0)
+  var areas = layout.placed.map(each => layout.design.motifs[each.motif].area())
+  if areas.is_empty() { areas.push(1.0) }  // A blank tile is measured as if it had one dot.
+  count = F64(areas.size)
   spacing = (F64(layout.design.tile.area()) / count).sqrt()
-  motif_radius = (ink / count / pi).sqrt()
+  motif_radius = (areas.sum() / count / pi).sqrt()
 
-  // This is about the gap that four round motifs leave between them in a square grid.
-  hole_radius = rounded(0.7 * spacing - motif_radius)
+  // An even print leaves the same margin around every motif, whatever its size. `hole_radius` is
+  // the margin at which (radius + margin)² averages (reach_to_gap * spacing)². That makes the print
+  // like one whose motifs all have the mean radius, and stand `even_spacing` apart.
+  radii = areas.map(area => (area / pi).sqrt())
+  mean_radius = radii.sum() / count
+  variance = radii.sum(radius => (radius - mean_radius).powi(2)) / count
+  even_spacing = (spacing.powi(2) - variance / reach_to_gap.powi(2)).sqrt()
+
+  hole_radius = rounded(reach_to_gap * even_spacing - mean_radius)
   lane_width = hole_radius * 2 / 3
-  free_path = spacing * spacing / (F64(lane_width) + 2.0 * motif_radius)
+  free_path = even_spacing.powi(2) / (F64(lane_width) + 2.0 * mean_radius)
   lane_length = rounded(motifs_missed_by_a_lane * free_path)
   Gauge { spacing: rounded(spacing), motif_radius, hole_radius, lane_width, lane_length }
 }
