@@ -20,7 +20,8 @@ test "a gap at the corner is one hole, and not four" {
 
 test "a hole is empty across the seams, and as large as it can be" (seed: u32) {
   var rng = random.new(seed)
-  layout = samples.any_layout(edit rng)
+  is_dotted = each(false, true)
+  layout = if is_dotted { samples.any_gappy_ground(edit rng) } else { samples.any_layout(edit rng) }
   limit = Gauge.of(layout).hole_radius
   for hole in holes_in(layout) {
     (center, radius) = (model.spot(hole.center), F64(hole.radius))

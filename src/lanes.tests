@@ -30,7 +30,8 @@ test "a half-drop blocks a lane that would cross a straight repeat" {
 
 test "a lane is long, and empty across the seams" (seed: u32) {
   var rng = random.new(seed)
-  layout = samples.any_layout(edit rng)
+  is_dotted = each(false, true)
+  layout = if is_dotted { samples.any_gappy_ground(edit rng) } else { samples.any_layout(edit rng) }
   lane = rng.choice(lanes_in(layout)) else return
   (from, to) = (model.spot(lane.from), model.spot(lane.to))
   length = (to - from).length()

@@ -51,6 +51,46 @@ test "a design with nothing that fits gives a blank tile" with scenarios {
   })
 }
 
+const lone_chip = """
+  \{"tile": \{"width": 11, "height": 11, "repeat": "straight"}, "clearance": 1, "motifs": [OTHERS
+    \{"name": "chip", "quantity": 1, "points": [[0, 0], [10, 0], [10, 10], [0, 10]]}
+  ]}
+  """
+
+const never_placed = """
+  \{"name": "rose", "quantity": 2,
+    "points": [[24, 0], [56, 0], [80, 24], [80, 56], [56, 80], [24, 80], [0, 56], [0, 24]]},
+  \{"name": "dot", "quantity": 0, "points": [[0, 0], [1, 0], [1, 1], [0, 1]]},
+  """
+
+test "it reports the limits, which motifs with no copy placed don't affect" with scenarios {
+  (others, rows) = each(
+    ("", ""),
+    (never_placed, "rose           2       0         2\ndot            0       0         0\n"),
+  )
+  with_tool(() => {
+    write_file("design.json", lone_chip.replace("OTHERS", others))
+    stdout = """
+      Motif  Requested  Placed  Unplaced
+      {rows}chip           1       1         0
+
+      Flaws             Tossed  Repaired
+      Holes                  0         0
+      Empty lanes            0         0
+      Clumps of twins        0         0
+      Stripes of twins       0         0
+      Flaw score             0         0
+
+      Kept 0 of 0 repairs tried.
+      A hole is over 4.1 mm across. A lane is 1.4 mm wide and over 23.9 mm long.
+
+      No flaws remain.
+
+      """
+    expect run_command("design.json out") == CommandResult { exit_code: 0, stdout }
+  })
+}
+
 test "the seed decides the toss" with scenarios {
   with_tool(() => {
     for rest in ["a --seed 5", "b --seed 5", "c --seed 6"] {

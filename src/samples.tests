@@ -110,6 +110,13 @@ pub fn any_dotted_layout(edit rng: Rng) -> Layout {
   with_even_dots(layout)
 }
 
+// The same, with a quarter of its motifs missing.
+pub fn any_gappy_ground(edit rng: Rng) -> Layout {
+  var layout = any_dotted_layout(edit rng)
+  for _ in 0..layout.placed.size / 4 { _ = layout.lift(rng.below(layout.placed.size)) }
+  layout
+}
+
 // The placed polygons in one tile of the bolt, worked out from the spec's words.
 fn polygons_in(layout: Layout, column: Int, row: Int) -> List<List<Spot>> {
   tile = layout.design.tile

@@ -1,11 +1,12 @@
 #!/usr/bin/env python3
-"""Runs the built program with all of its tries, and counts the holes and lanes that it reports."""
+"""Runs the built program, and counts the holes and lanes that it reports."""
 import json
 import os
 import random
 import subprocess
 from pathlib import Path
 
+DESIGNS = Path(__file__).resolve().parent.parent / "designs"
 OCTAGON = [(0.3, 0), (0.7, 0), (1, 0.3), (1, 0.7), (0.7, 1), (0.3, 1), (0, 0.7), (0, 0.3)]
 SQUARE = [(0, 0), (1, 0), (1, 1), (0, 1)]
 
@@ -19,10 +20,10 @@ def design(side, repeat, *motifs):
     return {"tile": tile, "clearance": 3, "motifs": motifs}
 
 
-def count_gaps(wanted, seed):
+def count_gaps(wanted, seed, *options):
     """Returns (holes, lanes) as tossed, and (holes, lanes) as repaired."""
     Path("design.json").write_text(json.dumps(wanted))
-    command = [os.environ["PROGRAM"], "design.json", "out", "--seed", str(seed)]
+    command = [os.environ["PROGRAM"], "design.json", "out", "--seed", str(seed), *options]
     holes, lanes = (
         [int(word) for word in line.split()[-2:]]
         for line in subprocess.check_output(command).decode().splitlines()
@@ -40,6 +41,13 @@ def check(wanted, most_left):
 check(design(150, "half-drop", motif("rose", 1, OCTAGON, 80), motif("dot", 50, SQUARE, 3)), 10)
 check(design(150, "straight", motif("rose", 1, OCTAGON, 70), motif("dot", 60, SQUARE, 2)), 10)
 check(design(300, "half-drop", motif("rose", 4, OCTAGON, 80), motif("dot", 200, SQUARE, 3)), 25)
+
+# The samples still have gaps to repair.
+for name in "meadow", "night":
+    for seed in 1, 2, 3:
+        sample = json.loads((DESIGNS / f"{name}.json").read_text())
+        tossed, _ = count_gaps(sample, seed, "--tries", "0")
+        assert min(tossed) > 0, (tossed, seed, name)
 
 # Whatever the mix of sizes, repairs can even a print out, so few of its gaps are left as flaws.
 rng = random.Random(1)
