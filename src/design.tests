@@ -20,6 +20,18 @@ test "a design is read in micrometers, with a pose for each rotation" {
   expect chip.poses.map(pose => pose.degrees) == [0.0]
 }
 
+test "motifs without a color take the palette's in turn" {
+  design = parse(sample.replace(`"color": "#123", `, ""))
+  expect design.motifs.map(motif => motif.color) == palette[..2]
+}
+
+test "lengths are rounded to a micrometer and sides to two, and motifs never touch" {
+  design = parse(sample.replace("100", "99.9974").replace("60.5", "60.5012"))
+  expect design.tile.width == 99_998 and design.tile.height == 60_502
+  expect parse(sample.replace("2.5", "2.4996")).clearance == 2500
+  expect parse(sample.replace("2.5", "0")).clearance == 1
+}
+
 test "repeated and closing points are dropped" {
   expect parse(sample.replace("[9, 3]", "[9, 3], [9, 3], [10, 0]")) == parse(sample)
 }

@@ -20,3 +20,14 @@ test "a motif's name is escaped" {
   expect layout.place(0, 0, samples.at_mm(50, 50))
   expect tile(layout).text().contains("data-motif='&#39;&gt;&lt;b&gt;&amp;'")
 }
+
+test "each motif has its own color, on the design's background" {
+  var design = samples.squares(:straight, 1)
+  design.motifs.push(Motif { ..design.motifs[0], name: "red", color: "#f00" })
+  var layout = Layout(design)
+  expect layout.place(1, 0, samples.at_mm(20, 20)) and layout.place(0, 0, samples.at_mm(50, 50))
+  svg = tile(layout).text()
+  expect svg.contains("<rect width='100' height='100' fill='#fff'/>")
+  expect svg.contains("<polygon fill='#f00' points='15,15 ")
+  expect svg.contains("<polygon fill='#000' points='45,45 ")
+}

@@ -1,62 +1,26 @@
 #!/usr/bin/env python3
 """Runs the built program, and measures the tile that it writes against the design."""
-import json
-import math
-import os
-import subprocess
 import xml.etree.ElementTree as xml
-from pathlib import Path
 
-SVG = "{http://www.w3.org/2000/svg}"
-DESIGNS = Path(__file__).resolve().parent.parent / "designs"
-
-# Points are complex numbers, in millimeters.
-
-
-def cross(a, b):
-    return (a.conjugate() * b).imag
-
-
-def sides(polygon):
-    return list(zip(polygon, polygon[1:] + polygon[:1]))
-
-
-def distance_to_side(point, a, b):
-    share = min(max(((point - a) / (b - a)).real, 0), 1)
-    return abs(a + share * (b - a) - point)
-
-
-def straddles(a, b, c, d):
-    return cross(b - a, c - a) * cross(b - a, d - a) < 0
-
-
-def intrudes(first, second, gap):
-    """Whether `first` crosses `second`, or has a corner in it or too near it."""
-    turns = [(b - first[0]) / (a - first[0]) for a, b in sides(second)]
-    if abs(sum(math.atan2(turn.imag, turn.real) for turn in turns)) > math.pi:
-        return True
-    return any(
-        distance_to_side(a, c, d) < gap - 1e-9 or (straddles(a, b, c, d) and straddles(c, d, a, b))
-        for c, d in sides(second)
-        for a, b in sides(first)
-    )
+from measuring import SVG, corners, intrudes, repeat_shift, run, sample
 
 
 def check(design, *options):
-    Path("design.json").write_text(json.dumps(design))
-    command = [os.environ["PROGRAM"], "design.json", "out", *options]
-    rows = [line.split() for line in subprocess.check_output(command).decode().splitlines()]
+    rows = [line.split() for line in run(design, *options).splitlines()]
     xml.parse("out/preview.svg")
 
     width, height = design["tile"]["width"], design["tile"]["height"]
-    slide = height / 2 if design["tile"]["repeat"] == "half-drop" else 0
-    shifts = [
-        complex(column * width, row * height + column % 2 * slide)
-        for column in range(-2, 3)
-        for row in range(-2, 3)
-    ]
+    around = range(-2, 3)
+    shifts = [repeat_shift(design["tile"], column, row) for column in around for row in around]
 
-    groups = xml.parse("out/tile.svg").findall(f".//{SVG}g[@data-motif]")
+    picture = xml.parse("out/tile.svg").getroot()
+    size = picture.get("width"), picture.get("height"), picture.get("viewBox")
+    assert size == (f"{width}mm", f"{height}mm", f"0 0 {width} {height}"), "it isn't true to size"
+    for rect in picture.find(f"{SVG}clipPath/{SVG}rect"), picture.find(f"{SVG}rect"):
+        assert (rect.get("width"), rect.get("height")) == (str(width), str(height)), "a wrong edge"
+    assert picture.find(f"{SVG}rect").get("fill") == design["background"], "a wrong background"
+
+    groups = picture.findall(f".//{SVG}g[@data-motif]")
     placed = []
     for motif in design["motifs"]:
         copies = [group for group in groups if group.get("data-motif") == motif["name"]]
@@ -64,10 +28,8 @@ def check(design, *options):
         assert [motif["name"], *map(str, counts)] in rows, "the report's counts are wrong"
         drawn = [complex(*point) for point in motif["points"]]
         for group in copies:
-            parts = [
-                [complex(*map(float, pair.split(","))) for pair in part.get("points").split()]
-                for part in group
-            ]
+            parts = [corners(part) for part in group]
+            assert all(part.get("fill") == motif["color"] for part in group), "a color is wrong"
             degrees = float(group.get("data-rotation"))
             assert degrees in motif["rotations"], "a rotation isn't allowed"
             turn = 1j ** (degrees / 90)
@@ -93,15 +55,6 @@ def check(design, *options):
 
     tossed, repaired = next(map(int, row[2:]) for row in rows if row[:2] == ["Flaw", "score"])
     return len(placed), repaired / tossed
-
-
-def sample(name, scale=1, copies=1):
-    design = json.loads((DESIGNS / f"{name}.json").read_text())
-    design["tile"]["width"] *= scale
-    design["tile"]["height"] *= scale
-    for motif in design["motifs"]:
-        motif["quantity"] *= copies
-    return design
 
 
 count, score_left = check(sample("meadow"))
