@@ -42,6 +42,22 @@ test "it reports the score before and after the repairs, and the preview has the
   })
 }
 
+test "the preview shows as many tiles as were asked for, or else four" with scenarios {
+  (option, size) = each(("--repeats 1", "100 80"), ("--repeats 7", "700 560"), ("", "400 320"))
+  with_tool(() => {
+    expect run_command("design.json out --tries 0 {option}").exit_code == 0
+    expect saved("out/preview.svg").contains("viewBox='0 0 {size}'")
+  })
+}
+
+test "an option that's out of range is refused" with scenarios {
+  option = each("--repeats 0", "--repeats 1001", "--tries -1")
+  with_tool(() => {
+    expect run_command("design.json out {option}").exit_code == 2
+    expect read_file("out/tile.svg") is none
+  })
+}
+
 test "a design with nothing that fits gives a blank tile" with scenarios {
   with_tool(() => {
     write_file("design.json", sample.replace(`"clearance": 2`, `"clearance": 10000`))
@@ -98,7 +114,12 @@ test "the seed decides the toss" with scenarios {
     }
 
     expect saved("a/tile.svg") == saved("b/tile.svg")
+    expect saved("a/preview.svg") == saved("b/preview.svg")
     expect saved("a/tile.svg") != saved("c/tile.svg")
+
+    // A run replaces the pictures that are in its folder.
+    expect run_command("design.json a --seed 6 --tries 200").exit_code == 0
+    for name in ["tile.svg", "preview.svg"] { expect saved("a/{name}") == saved("c/{name}") }
   })
 }
 

@@ -23,3 +23,36 @@ test "a mark says what it is" {
   expect svg.contains("<title>stripe, horizontal, of 2 × square, one at (10, 40)</title>")
   expect svg.contains("<title>endless lane, vertical, from (")
 }
+
+test "the marks slide down with their columns" {
+  svg = draw(Survey.of(samples.squares_at(:half_drop, [(50, 70)])), 2).text()
+  expect svg.contains("<use href='#flaws' x='100' y='50'/>")
+  expect not svg.contains("<use href='#flaws' x='100' y='0'/>")
+}
+
+test "a hole and a lane are drawn at their true sizes" {
+  survey = Survey.of(samples.squares_at(:straight, []))
+  hole = flaw.Hole { center: samples.at_mm(10, 20), radius: 7500 }
+  expect mark(survey, Flaw { kind: :hole(hole), severity: 1 }, 100).art
+    .text()
+    .contains("<circle cx='10' cy='20' r='7.5'/>")
+  band = Band { from: samples.at_mm(1, 2), to: samples.at_mm(3, 4), width: 5500, is_endless: false }
+  expect mark(survey, Flaw { kind: :lane(band), severity: 1 }, 100).art
+    .text()
+    .contains("<path d='M1,2 L3,4' stroke-width='5.5' ")
+}
+
+test "slight flaws are fainter" {
+  (severity, opacity) = each((1, 0.41), (30, 0.7), (60, 1.0), (5000, 1.0))
+  found = Flaw { kind: :hole(flaw.Hole { center: origin, radius: 1 }), severity }
+  expect mark(Survey.of(samples.squares_at(:straight, [])), found, 100).art
+    .text()
+    .contains("class='holes' opacity='{opacity}'")
+}
+
+test "the frame is around a tile near the middle" {
+  (repeats, corner) = each((1, "x='0' y='0'"), (4, "x='100' y='150'"), (5, "x='200' y='200'"))
+  expect draw(Survey.of(samples.squares_at(:half_drop, [])), repeats)
+    .text()
+    .contains("<rect {corner} width='100' height='100'\n")
+}

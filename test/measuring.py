@@ -55,12 +55,14 @@ def straddles(a, b, c, d):
     return cross(b - a, c - a) * cross(b - a, d - a) < 0
 
 
+def is_inside(polygon, point):
+    turns = [(b - point) * (a - point).conjugate() for a, b in sides(polygon)]
+    return abs(sum(math.atan2(turn.imag, turn.real) for turn in turns)) > math.pi
+
+
 def intrudes(first, second, gap):
     """Whether `first` crosses `second`, or has a corner in it or too near it."""
-    turns = [(b - first[0]) / (a - first[0]) for a, b in sides(second)]
-    if abs(sum(math.atan2(turn.imag, turn.real) for turn in turns)) > math.pi:
-        return True
-    return any(
+    return is_inside(second, first[0]) or any(
         distance_to_side(a, c, d) < gap - 1e-9 or (straddles(a, b, c, d) and straddles(c, d, a, b))
         for c, d in sides(second)
         for a, b in sides(first)
