@@ -3,6 +3,8 @@ import ./flaw { Flaw, Gauge, Hole, severity }
 import ./geometry { Bounds, Outline, Point }
 import ./tile { Tile }
 
+// No spot is a tenth of the spacing from a probe. So an empty disc is sure of a mark if its radius
+// is that much over the limit, which README.md promises.
 const probes_per_spacing = 8
 const probe_severity = 60
 
