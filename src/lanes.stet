@@ -6,6 +6,8 @@ import ./flaw { Band, Flaw, Gauge, Severity, severity }
 import ./geometry { Outline, Point, rounded }
 import ./tile { Tile }
 
+// An empty band that's half as wide again as a lane holds a whole strip, wherever it lies. So it's
+// sure to be found, which README.md promises.
 const strips_per_width = 2.0
 const strip_severity = 150
 
@@ -92,23 +94,26 @@ type Run { stretch: Stretch, is_endless: Bool, severity: Severity }
 
 // Takes the stretches that every placed motif blocks.
 pub fn Finder.find(self, by_motif: [List<Stretch>]) -> List<Flaw> {
+  var flaws = List<Flaw>()
+  for index, runs in @runs_by_ruling(by_motif) { flaws.append(@merged(@rulings[index], runs)) }
+  flaws
+}
+
+fn Finder.runs_by_ruling(self, by_motif: [List<Stretch>]) -> List<List<Run>> {
   var by_strip = List.filled_by(@strip_count, _ => List<Stretch>())
   for blocked in by_motif {
     for stretch in blocked { by_strip[stretch.strip].push(stretch) }
   }
 
-  var flaws = List<Flaw>()
-  for ruling in @rulings {
+  @rulings.map(ruling => {
     var runs = List<Run>()
     for strip in ruling.first..ruling.first + ruling.count {
       by_strip[strip].sort_by(stretch => stretch.from)
       runs.append(@runs_on(strip, rounded(ruling.direction.length), by_strip[strip]))
     }
 
-    flaws.append(@merged(ruling, runs))
-  }
-
-  flaws
+    runs
+  })
 }
 
 // `blocked` is sorted by where each stretch starts.
@@ -153,16 +158,18 @@ fn Finder.merged(self, ruling: Ruling, runs: [Run]) -> List<Flaw> {
 
   groups.map((_, group) => {
     longest = group.max_by(run => run.severity) else panic("a group has a run")
-    across = F64(longest.stretch.strip - ruling.first) * ruling.pitch()
-    band = Band {
-      from: ruling.direction.point(F64(longest.stretch.from), across),
-      to: ruling.direction.point(F64(longest.stretch.to), across),
-      width: @width,
-      is_endless: longest.is_endless,
-    }
-
-    Flaw { kind: :lane(band), severity: group.sum(run => run.severity) }
+    Flaw { kind: :lane(@band(ruling, longest)), severity: group.sum(run => run.severity) }
   })
+}
+
+fn Finder.band(self, ruling: Ruling, run: Run) -> Band {
+  across = F64(run.stretch.strip - ruling.first) * ruling.pitch()
+  Band {
+    from: ruling.direction.point(F64(run.stretch.from), across),
+    to: ruling.direction.point(F64(run.stretch.to), across),
+    width: @width,
+    is_endless: run.is_endless,
+  }
 }
 
 // Whether `next` is on the strip after this stretch's, and overlaps it.

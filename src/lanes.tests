@@ -1,12 +1,19 @@
 import random
+import ./design { Design }
+import ./geometry { Bounds }
 import ./layout { Layout }
-import ./model
+import ./model { Spot }
 import ./samples
+import ./scatter
+
+fn blocked_in(layout: Layout, finder: Finder) -> List<List<Stretch>> {
+  layout.placed.map(each => finder.blocked_by(each.outline(layout.design), each.at))
+}
 
 fn lanes_in(layout: Layout) -> List<Band> {
   finder = Finder(layout.design.tile, Gauge.of(layout))
-  blocked = layout.placed.map(each => finder.blocked_by(each.outline(layout.design), each.at))
-  finder.find(blocked).filter_map(found => if found.kind is :lane(band) { band } else { none })
+  finder.find(blocked_in(layout, finder))
+    .filter_map(found => if found.kind is :lane(band) { band } else { none })
 }
 
 test "a grid has an endless lane between each two rows, and each two columns" {
@@ -28,6 +35,13 @@ test "a half-drop blocks a lane that would cross a straight repeat" {
   expect crossing == if layout.design.tile.repeat is :straight { 1 } else { 0 }
 }
 
+test "the 5 mm gaps around a lone square are 3.2 mm lanes, wherever it lies" {
+  tile = Tile { width: 15_000, height: 15_000, repeat: :straight }
+  var layout = Layout(Design { ..samples.squares(:straight, 1), tile })
+  expect layout.place(0, 0, Point(173 * each(0..10), 211 * each(0..10)))
+  expect lanes_in(layout).map(lane => (lane.is_endless, lane.width)) == [(true, 3238), (true, 3238)]
+}
+
 test "a lane is long, and empty across the seams" (seed: u32) {
   var rng = random.new(seed)
   is_dotted = each(false, true)
@@ -44,4 +58,96 @@ test "a lane is long, and empty across the seams" (seed: u32) {
   strip = [start + side, end + side, end - side, start - side]
   near = samples.polygons_near(layout, from.mix(to, 0.5), length / 2.0 + F64(lane.width))
   expect near.all(polygon => model.distance_between(strip, polygon) > 0.0)
+}
+
+// Whether the center line of a band, or of one of its repeats, passes near all of some spots.
+fn passes_near(band: Band, tile: Tile, spots: [Spot], reach: F64) -> Bool {
+  around = Bounds.around(spots.map(spot => Point.nearest(spot.x, spot.y))).grown(rounded(reach))
+  tile.shifts_to_meet(Bounds.around([band.from, band.to]), around).any(shift => {
+    line = model.polygon([band.from, band.to], model.spot(shift))
+    spots.all(spot => model.distance_to_spot(line, spot) <= reach)
+  })
+}
+
+// The limits are set from the band, so that every drawn gap is only just sure to be found.
+test "an empty band that's half as wide again as a lane, and longer, is found" (seed: u32) {
+  var rng = random.new(seed)
+  layout = samples.any_layout(edit rng)
+  tile = layout.design.tile
+  ways = direction.all(tile)
+  way = rng.below(ways.size)
+  whole = model.spot(ways[way].point(ways[way].length, 0.0))
+  is_endless = rng.chance(0.2)
+  step = if is_endless {
+    whole
+  } else {
+    whole.normalize_or_zero().scale(F64(rng.between(100, 60_000)))
+  }
+
+  from = model.spot(scatter.any_point(tile, edit rng))
+  to = from + step
+
+  var room = 15_000.0
+  for polygon in samples.polygons_near(layout, from.mix(to, 0.5), step.length() / 2.0 + room) {
+    room = min(room, model.distance_between([from, to], polygon))
+  }
+
+  if room < 300.0 { return }  // Narrower lanes only take longer.
+  slack = 3                   // Ends are rounded to micrometers.
+  lane_width = rounded(2.0 * room / 1.5) - slack
+  lane_length = if is_endless { 1_000_000_000 } else { rounded(step.length()) - slack }
+  finder = Finder(tile, Gauge { ..Gauge.of(layout), lane_width, lane_length })
+  runs = finder.runs_by_ruling(blocked_in(layout, finder))[way]
+  expect runs.any(
+    run => passes_near(
+      finder.band(finder.rulings[way], run),
+      tile,
+      if run.is_endless { [from][..] } else { [from, to][..] },
+      F64(lane_width / 4 + slack),
+    )
+  )
+}
+
+// Whether two runs are on neighboring strips and overlap, judged by where their bands lie.
+fn lie_side_by_side(tile: Tile, ruling: Ruling, ours: Band, theirs: Band) -> Bool {
+  way = ruling.direction
+  around = Bounds.around([ours.from, ours.to]).grown(2 * ours.width)
+  tile.shifts_to_meet(Bounds.around([theirs.from, theirs.to]), around).any(shift => {
+    (from, to) = (theirs.from.plus(shift), theirs.to.plus(shift))
+    (way.across(from.minus(ours.from)).abs() - ruling.pitch()).abs() < 3.0
+      and way.along(from) < way.along(ours.to)
+      and way.along(ours.from) < way.along(to)
+  })
+}
+
+test "runs that lie side by side are marked once, along the worst, and score for them all" (
+  seed: u32,
+) {
+  var rng = random.new(seed)
+  layout = samples.any_layout(edit rng)
+  finder = Finder(layout.design.tile, Gauge.of(layout))
+  blocked = blocked_in(layout, finder)
+  var expected = List<Flaw>()
+  for way, runs in finder.runs_by_ruling(blocked) {
+    ruling = finder.rulings[way]
+    var left = runs.sorted_by(run => -run.severity)
+    while not left.is_empty() {
+      worst = left.remove(0)
+      var bands: List<Band> = [finder.band(ruling, worst)], severity = worst.severity
+      while left.find_where(
+        run => bands.any(
+          band => lie_side_by_side(layout.design.tile, ruling, band, finder.band(ruling, run))
+        )
+      ) is some(index) {
+        run = left.remove(index)
+        bands.push(finder.band(ruling, run))
+        severity += run.severity
+      }
+
+      expected.push(Flaw { kind: :lane(bands[0]), severity })
+    }
+  }
+
+  found = finder.find(blocked)
+  expect found.size == expected.size and expected.all(lane => found.has(lane))
 }
