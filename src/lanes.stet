@@ -16,6 +16,17 @@ type Ruling { direction: Direction, first: Int, count: Int }
 
 fn Ruling.pitch(self) -> F64 { @direction.period / F64(@count) }
 
+// Strips past either end of the ruling are repeats of its own.
+fn Ruling.stretch(self, strip: Int, from: F64, to: F64) -> Stretch {
+  repeat = strip.floor_div(@count)
+  start = (from - F64(repeat) * @direction.stagger).floor_mod(@direction.length)
+  Stretch {
+    strip: @first + strip.floor_mod(@count),
+    from: rounded(start),
+    to: rounded(start + to - from),
+  }
+}
+
 pub type Finder { rulings: List<Ruling>, strip_count: Int, width: Int, limit: Int }
 
 pub fn Finder.new(tile: Tile, gauge: Gauge) -> Finder {
@@ -32,7 +43,7 @@ pub fn Finder.new(tile: Tile, gauge: Gauge) -> Finder {
 // A part of one strip.
 pub type Stretch { strip: Int, from: Int, to: Int }
 
-// Returns the stretch that one motif blocks on each strip that it touches.
+// Returns the stretches that one motif blocks on each strip that it touches.
 pub fn Finder.blocked_by(self, outline: Outline, at: Point) -> List<Stretch> {
   var blocked = List<Stretch>()
   half_width = F64(@width) / 2.0
@@ -52,13 +63,20 @@ pub fn Finder.blocked_by(self, outline: Outline, at: Point) -> List<Stretch> {
     last = rounded(((high + half_width) / ruling.pitch()).floor())
     for strip in first..=last {
       middle = F64(strip) * ruling.pitch()
-      (from, to) = extent_between(corners, middle - half_width, middle + half_width) else continue
-      start = (from - F64(strip.floor_div(ruling.count)) * way.stagger).floor_mod(way.length)
-      blocked.push(Stretch {
-        strip: ruling.first + strip.floor_mod(ruling.count),
-        from: rounded(start),
-        to: rounded(start + to - from),
-      })
+      (near, far) = (middle - half_width, middle + half_width)
+      (start, end) = extent_between(corners, near, far) else continue
+      var from = start
+
+      // A concave motif may have room for a whole lane between two of its parts.
+      if end - start > F64(@limit) {
+        for (gap_start, gap_end) in gaps_between(corners, near, far, F64(@limit)) {
+          if outline.encloses(way.point((gap_start + gap_end) / 2.0, middle).minus(at)) { continue }
+          blocked.push(ruling.stretch(strip, from, gap_start))
+          from = gap_end
+        }
+      }
+
+      blocked.push(ruling.stretch(strip, from, end))
     }
   }
 
@@ -67,19 +85,43 @@ pub fn Finder.blocked_by(self, outline: Outline, at: Point) -> List<Stretch> {
 
 type Corner { along: F64, across: F64 }
 
-// Returns where the part of a polygon that's between two lines starts and ends, if it has one.
-fn extent_between(corners: [Corner], low: F64, high: F64) -> (F64, F64)? {
-  var from = F64.infinity(), to = -F64.infinity(), previous = try corners.last()
+// Visits where each of a polygon's edges starts and ends, once it's cut to fit between two lines.
+fn each_edge_between(corners: [Corner], low: F64, high: F64, visit: fn(F64, F64)) {
+  var previous = corners.last() else return
   for corner in corners {
     if max(previous.across, corner.across) >= low and min(previous.across, corner.across) <= high {
       (a, b) = (clipped_end(previous, corner, low, high), clipped_end(corner, previous, low, high))
-      (from, to) = (min(from, min(a, b)), max(to, max(a, b)))
+      visit(min(a, b), max(a, b))
     }
 
     previous = corner
   }
+}
+
+// Returns where the part of a polygon that's between two lines starts and ends, if it has one.
+fn extent_between(corners: [Corner], low: F64, high: F64) -> (F64, F64)? {
+  var from = F64.infinity(), to = -F64.infinity()
+  each_edge_between(corners, low, high, (start, end) => {
+    (from, to) = (min(from, start), max(to, end))
+  })
 
   if from <= to { (from, to) } else { none }
+}
+
+// Returns the parts of that extent that are longer than `limit`, and have no edge in them. So each
+// is all inside the polygon, or all outside it.
+fn gaps_between(corners: [Corner], low: F64, high: F64, limit: F64) -> List<(F64, F64)> {
+  var edges = List<(F64, F64)>(), gaps = List<(F64, F64)>()
+  each_edge_between(corners, low, high, (start, end) => edges.push((start, end)))
+  edges.sort_by(edge => edge.0)
+
+  var reached = edges[0].0
+  for (start, end) in edges {
+    if start - reached > limit { gaps.push((reached, start)) }
+    reached = max(reached, end)
+  }
+
+  gaps
 }
 
 // Returns how far along one end of an edge is, once the edge is cut to fit between two lines.

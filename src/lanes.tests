@@ -10,8 +10,10 @@ fn blocked_in(layout: Layout, finder: Finder) -> List<List<Stretch>> {
   layout.placed.map(each => finder.blocked_by(each.outline(layout.design), each.at))
 }
 
-fn lanes_in(layout: Layout) -> List<Band> {
-  finder = Finder(layout.design.tile, Gauge.of(layout))
+fn lanes_in(layout: Layout) -> List<Band> { lanes_by(Gauge.of(layout), layout) }
+
+fn lanes_by(gauge: Gauge, layout: Layout) -> List<Band> {
+  finder = Finder(layout.design.tile, gauge)
   finder.find(blocked_in(layout, finder))
     .filter_map(found => if found.kind is :lane(band) { band } else { none })
 }
@@ -42,15 +44,11 @@ test "the 5 mm gaps around a lone square are 3.2 mm lanes, wherever it lies" {
   expect lanes_in(layout).map(lane => (lane.is_endless, lane.width)) == [(true, 3238), (true, 3238)]
 }
 
-test "a lane is long, and empty across the seams" (seed: u32) {
-  var rng = random.new(seed)
-  is_dotted = each(false, true)
-  layout = if is_dotted { samples.any_gappy_ground(edit rng) } else { samples.any_layout(edit rng) }
-  lane = rng.choice(lanes_in(layout)) else return
+fn expect_real(lane: Band, layout: Layout, limit: Int) {
   (from, to) = (model.spot(lane.from), model.spot(lane.to))
   length = (to - from).length()
   slack = 3.0  // A lane's ends are rounded to micrometers.
-  expect lane.is_endless or length > F64(Gauge.of(layout).lane_length) - slack
+  expect lane.is_endless or length > F64(limit) - slack
 
   unit = (to - from).scale(1.0 / length)
   (start, end) = (from + unit.scale(slack), to - unit.scale(slack))
@@ -58,6 +56,35 @@ test "a lane is long, and empty across the seams" (seed: u32) {
   strip = [start + side, end + side, end - side, start - side]
   near = samples.polygons_near(layout, from.mix(to, 0.5), length / 2.0 + F64(lane.width))
   expect near.all(polygon => model.distance_between(strip, polygon) > 0.0)
+}
+
+test "a lane is long, and empty across the seams" (seed: u32) {
+  var rng = random.new(seed)
+  is_dotted = each(false, true)
+  layout = if is_dotted { samples.any_gappy_ground(edit rng) } else { samples.any_layout(edit rng) }
+  lane = rng.choice(lanes_in(layout)) else return
+  expect_real(lane, layout, Gauge.of(layout).lane_length)
+}
+
+test "a lane in a motif's hollow is empty, and never runs through its strokes" (seed: u32) {
+  var rng = random.new(seed)
+  layout = samples.any_hollow_layout(edit rng)
+  (lane_width, lane_length) = (rng.between(1000, 8000), rng.between(1000, 15_000))
+  lanes = lanes_by(Gauge { ..Gauge.of(layout), lane_width, lane_length }, layout)
+  for _ in 0..10 {
+    expect_real(rng.choice(lanes) else return, layout, lane_length)
+  }
+}
+
+test "a lane may start and end on one motif" {
+  var design = samples.squares(:straight, 1)
+  design.tile = Tile { width: 42_000, height: 42_000, repeat: :straight }
+  design.motifs[0].poses[0].outline = samples.comb(2000)
+  var layout = Layout(design)
+  expect layout.place(0, 0, samples.at_mm(21, 21))
+  down = lanes_by(Gauge { ..Gauge.of(layout), lane_width: 4000, lane_length: 15_000 }, layout)
+    .filter(lane => lane.from.x == lane.to.x)
+  expect down.map(lane => (lane.from.y, lane.to.y)) == [(3000, 20_000), (22_000, 39_000)]
 }
 
 // Whether the center line of a band, or of one of its repeats, passes near all of some spots.
@@ -72,7 +99,13 @@ fn passes_near(band: Band, tile: Tile, spots: [Spot], reach: F64) -> Bool {
 // The limits are set from the band, so that every drawn gap is only just sure to be found.
 test "an empty band that's half as wide again as a lane, and longer, is found" (seed: u32) {
   var rng = random.new(seed)
-  layout = samples.any_layout(edit rng)
+  is_hollow = each(false, true)
+  layout = if is_hollow {
+    samples.any_hollow_layout(edit rng)
+  } else {
+    samples.any_layout(edit rng)
+  }
+
   tile = layout.design.tile
   ways = direction.all(tile)
   way = rng.below(ways.size)

@@ -51,8 +51,40 @@ pub fn any_design(edit rng: Rng) -> Design {
   Design { tile, clearance: rng.between(1, 5000), background: "#fff", motifs }
 }
 
-pub fn any_layout(edit rng: Rng) -> Layout {
-  var layout = Layout(any_design(edit rng))
+pub fn any_layout(edit rng: Rng) -> Layout { strewn(any_design(edit rng), edit rng) }
+
+// An E, with two deep hollows. It's 40 mm square, and its strokes are `stroke` thick.
+pub fn comb(stroke: Int) -> Outline {
+  (outer, inner, middle) = (20_000, 20_000 - stroke, stroke / 2)
+  corners = [
+    (-outer, -outer),
+    (outer, -outer),
+    (outer, -inner),
+    (-inner, -inner),
+    (-inner, -middle),
+    (outer, -middle),
+    (outer, middle),
+    (-inner, middle),
+    (-inner, inner),
+    (outer, inner),
+    (outer, outer),
+    (-outer, outer),
+  ]
+  Outline(corners.map(((x, y)) => Point(x, y)))
+}
+
+// The first motif is a comb.
+pub fn any_hollow_layout(edit rng: Rng) -> Layout {
+  var design = any_design(edit rng)
+  degrees = 360.0 * rng.float()
+  pose = Pose { degrees, outline: comb(rng.between(500, 10_000)).turned(degrees) }
+  design.motifs[0] = Motif { name: "comb", color: "#000", quantity: 2, poses: [pose] }
+  design.tile = Tile { ..design.tile, width: design.tile.width + 45_000, height: 60_000 }
+  strewn(design, edit rng)
+}
+
+fn strewn(design: Design, edit rng: Rng) -> Layout {
+  var layout = Layout(design)
   for _ in 0..40 {
     motif = rng.below(layout.design.motifs.size)
     pose = rng.below(layout.design.motifs[motif].poses.size)
