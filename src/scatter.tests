@@ -1,3 +1,4 @@
+import ./geometry
 import ./samples
 import ./tile { Repeat }
 
@@ -28,4 +29,21 @@ test "twins land well apart when there's room" {
       b => layout.design.tile.shortest_step(a.at, b.at).length() > 22_000.0
     )
   }
+}
+
+test "the largest motifs get the room on an overfull tile" {
+  var rng = random.new(1), design = samples.squares(:straight, 1000)
+  var slab = design.motifs[0]
+  (slab.name, slab.quantity) = ("slab", 1)
+  slab.poses[0].outline =
+    geometry.Outline(slab.poses[0].outline.points.map(p => Point(6 * p.x, 6 * p.y)))
+  design.motifs.insert(each(0, 1), slab)
+  layout = toss(design, edit rng)
+  expect layout.placed.count(each => design.motifs[each.motif].name == "slab") == 1
+}
+
+test "every allowed rotation is used" {
+  var rng = random.new(1), design = samples.squares(:straight, 30)
+  design.motifs[0].poses = List.filled(3, design.motifs[0].poses[0])
+  expect Set.of(toss(design, edit rng).placed.map(each => each.pose)) == Set.of([0, 1, 2])
 }

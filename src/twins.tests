@@ -1,5 +1,7 @@
 import random
+import ./model
 import ./samples { at_mm, squares_at }
+import ./scatter
 
 fn flaws_in(layout: Layout) -> List<Flaw> {
   find(layout, Gauge.of(layout), direction.all(layout.design.tile))
@@ -60,6 +62,62 @@ test "the sweep finds each close pair once" (seed: u32) {
   links = close_pairs(layout, family)
   expect links.map(link => (min(link.first, link.second), max(link.first, link.second))).sorted()
     == expected
+}
+
+test "the stripes hold just the twins that crowd into a band, by a plain count" (seed: u32) {
+  var rng = random.new(seed)
+  var layout = Layout(samples.squares(each(:straight, :half_drop), rng.between(2, 20)))
+  for _ in 0..30 {
+    _ = layout.place(0, 0, scatter.any_point(layout.design.tile, edit rng))
+  }
+
+  family = families(layout, Gauge.of(layout)).first() else return
+  width = F64(family.stripe_width())
+  for way in direction.all(layout.design.tile) {
+    step = model.spot(way.point(way.length, 0.0))
+    period = F64(layout.design.tile.area()) / step.length()
+    fair_share = F64(layout.placed.size) * width / period
+    var crowded = Set<Size>()
+    for first in layout.placed {
+      // These are the twins in the band that has `first` on its edge, once for each repeat.
+      var in_band = List<Size>()
+      for index, other in layout.placed {
+        var across =
+          (step.cross(model.spot(other.at.minus(first.at))) / step.length()).floor_mod(period)
+        while across < width - 0.5 {
+          in_band.push(index)
+          across += period
+        }
+      }
+
+      if F64(in_band.size) >= 2.0 * fair_share + 1.0 { crowded.extend(in_band) }
+    }
+
+    var marked = Set<Size>()
+    for found in stripes(layout, family, way) {
+      :stripe(twins, band) = found.kind else panic("expected a stripe")
+      marked.extend(twins.members)
+      expect (model.spot(band.to.minus(band.from)) - step).length() < 2.0
+      for index in twins.members {
+        across = step.cross(model.spot(layout.placed[index].at.minus(band.from))) / step.length()
+        expect (across + F64(band.width) / 2.0 + 2.0).floor_mod(period) <= F64(band.width) + 4.0
+      }
+    }
+
+    expect marked == crowded
+  }
+}
+
+test "close twins score more if they're closer, or have the same rotation" {
+  var design = samples.squares(:straight, 2)
+  design.motifs[0].poses.push(design.motifs[0].poses[0])
+  scores = [(1, 40), (1, 30), (0, 30)].map(((pose, x)) => {
+    var layout = Layout(design)
+    expect layout.place(0, 0, at_mm(10, 10)) and layout.place(0, pose, at_mm(x, 10))
+    flaws_in(layout).filter(found => found.kind is :clump(_, _)).sum(found => found.severity)
+  })
+
+  expect 0 < scores[0] < scores[1] < scores[2]
 }
 
 test "large twins have to be farther apart than small ones, and count for more" {
