@@ -1,5 +1,6 @@
 // Points, boxes and polygon outlines. Lengths are whole micrometers, so that a clearance test has
 // no rounding in it. As in SVG, y grows downward.
+import ./plane { Segment, Vector, come_within }
 
 pub const per_mm = 1000
 
@@ -23,6 +24,8 @@ pub fn Point.minus(self, other: Point) -> Point { Point(@x - other.x, @y - other
 pub fn Point.dot(self, other: Point) -> Int { @x * other.x + @y * other.y }
 pub fn Point.cross(self, other: Point) -> Int { @x * other.y - @y * other.x }
 pub fn Point.length(self) -> F64 { F64(@dot(self)).sqrt() }
+
+pub spec fn Point.exact(self) -> Vector { Vector { x: @x, y: @y } }
 
 // Turns the point clockwise about the origin.
 fn Point.turned(self, degrees: F64) -> Point {
@@ -76,23 +79,40 @@ pub fn Bounds.joined(self, other: Bounds) -> Bounds {
 
 pub data Edge { from: Point, to: Point }
 
+spec fn Edge.exact(self) -> Segment { Segment { from: @from.exact(), to: @to.exact() } }
+
 fn Edge.moved(self, by: Point) -> Edge { Edge { from: @from.plus(by), to: @to.plus(by) } }
 
 fn Edge.bounds(self) -> Bounds { Bounds.around([@from, @to]) }
 
 // Returns 1 for a point on one side of the edge's line, -1 for the other side, and 0 on the line.
-fn Edge.side_of(self, point: Point) -> Int { @to.minus(@from).cross(point.minus(@from)).sign() }
+fn Edge.side_of(self, point: Point) -> Int {
+  spec side = @exact().side(point.exact())
+  claim result == if side > 0 { 1 } else if side < 0 { -1 } else { 0 }
+
+  @to.minus(@from).cross(point.minus(@from)).sign()
+}
 
 fn Edge.crosses(self, other: Edge) -> Bool {
+  claim result == (@exact().straddles(other.exact()) and other.exact().straddles(@exact()))
+
   @side_of(other.from) * @side_of(other.to) < 0 and other.side_of(@from) * other.side_of(@to) < 0
 }
 
 // Whether the point is less than `gap` from some part of the edge.
 fn Edge.is_near_point(self, point: Point, gap: Int) -> Bool {
+  claim result == @exact().is_near(point.exact(), gap)
+
   (along, start, end) = (@to.minus(@from), point.minus(@from), point.minus(@to))
+  prove along.dot(start) == @exact().along(point.exact())
+  prove along.dot(end) == @exact().along(point.exact()) - @exact().squared()
+  prove start.dot(start) == point.exact().minus(@from.exact()).squared()
+  prove end.dot(end) == point.exact().minus(@to.exact()).squared()
   if along.dot(start) <= 0 { return start.dot(start) < gap * gap }
   if along.dot(end) >= 0 { return end.dot(end) < gap * gap }
   across = i128(along.cross(start))
+  prove across * across == @exact().side(point.exact()) * @exact().side(point.exact())
+  prove gap * gap * along.dot(along) == gap * gap * @exact().squared()
   across * across < i128(gap * gap) * along.dot(along)
 }
 
@@ -107,6 +127,10 @@ fn Edge.squared_distance_to(self, point: Point) -> F64 {
 
 // Two edges that don't cross are nearest at an end of one of them.
 fn Edge.is_near(self, other: Edge, gap: Int) -> Bool {
+  proved require gap >= 1
+  claim result == come_within(@exact(), other.exact(), gap)
+
+  proof plane.ends_decide(@exact(), other.exact(), gap)
   @crosses(other)
     or @is_near_point(other.from, gap)
     or @is_near_point(other.to, gap)
