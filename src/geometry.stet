@@ -1,6 +1,6 @@
 // Points, boxes and polygon outlines. Lengths are whole micrometers, so that a clearance test has
 // no rounding in it. As in SVG, y grows downward.
-import ./plane { Segment, Vector, come_within }
+import ./plane { Frame, Segment, Vector, come_within, is_inside, keep_clear }
 
 pub const per_mm = 1000
 
@@ -52,6 +52,10 @@ pub fn Bounds.around(points: [Point]) -> Bounds {
   bounds
 }
 
+pub spec fn Bounds.exact(self) -> Frame {
+  Frame { left: @left, top: @top, right: @right, bottom: @bottom }
+}
+
 pub fn Bounds.holds(self, point: Point) -> Bool {
   @left <= point.x <= @right and @top <= point.y <= @bottom
 }
@@ -83,7 +87,11 @@ spec fn Edge.exact(self) -> Segment { Segment { from: @from.exact(), to: @to.exa
 
 fn Edge.moved(self, by: Point) -> Edge { Edge { from: @from.plus(by), to: @to.plus(by) } }
 
-fn Edge.bounds(self) -> Bounds { Bounds.around([@from, @to]) }
+fn Edge.bounds(self) -> Bounds {
+  claim result.holds(@from) and result.holds(@to)
+
+  Bounds.around([@from, @to])
+}
 
 // Returns 1 for a point on one side of the edge's line, -1 for the other side, and 0 on the line.
 fn Edge.side_of(self, point: Point) -> Int {
@@ -140,7 +148,14 @@ fn Edge.is_near(self, other: Edge, gap: Int) -> Bool {
 
 // A filled polygon, which may be concave.
 pub type Outline { pub readonly points: List<Point>, pub readonly bounds: Bounds }
+  claim @points.size >= 3
   claim every point in @points { @bounds.holds(point) }
+
+pub spec fn Outline.exact(self) -> [Vector] { @points.map(point => point.exact()) }
+
+pub spec fn Outline.exact_at(self, offset: Vector) -> [Vector] {
+  @points.map(point => point.exact().plus(offset))
+}
 
 pub fn Outline.new(take points: List<Point>) -> Outline {
   require points.size >= 3
@@ -191,10 +206,16 @@ pub fn Outline.centered(self) -> Outline {
 
 // This is SVG's nonzero rule. A point on the outline itself may count as inside or outside.
 pub fn Outline.encloses(self, point: Point) -> Bool {
+  claim result == is_inside(@exact(), point.exact())
+
+  proof plane.inside_is_in_frame(@exact(), @bounds.exact(), point.exact())
   if not @bounds.holds(point) { return false }
   var winding = 0
   for index in 0..@points.size {
+    invariant winding == plane.winding(@exact(), index, point.exact())
+
     edge = @edge(index)
+    prove edge.exact() == plane.edge(@exact(), index)
     if edge.from.y <= point.y < edge.to.y and edge.side_of(point) > 0 { winding += 1 }
     if edge.to.y <= point.y < edge.from.y and edge.side_of(point) < 0 { winding -= 1 }
   }
@@ -205,19 +226,68 @@ pub fn Outline.encloses(self, point: Point) -> Bool {
 // Whether all of `other`, once it's moved by `offset`, is at least `gap` from all of this outline.
 pub fn Outline.clears(self, other: Outline, offset: Point, gap: Int) -> Bool {
   require gap >= 1
+  claim result == keep_clear(@exact(), other.exact_at(offset.exact()), gap)
 
+  spec a = @exact()
+  spec b = other.exact_at(offset.exact())
+  proof plane.first_corners_decide(a, b, gap)
+  proof plane.winding_moves(other.exact(), b, offset.exact(), b.size, a[0])
   if @encloses(other.points[0].plus(offset)) or other.encloses(@points[0].minus(offset)) {
     return false
   }
 
   for j in 0..other.points.size {
-    theirs = other.edge(j).moved(offset)
-    reach = theirs.bounds().grown(gap)
-    if not reach.meets(@bounds) { continue }
-    for i in 0..@points.size {
-      ours = @edge(i)
-      if reach.meets(ours.bounds()) and ours.is_near(theirs, gap) { return false }
+    invariant every i in 0..a.size, k in 0..j {
+      not come_within(plane.edge(a, i), plane.edge(b, k), gap)
     }
+
+    theirs = other.edge(j).moved(offset)
+    prove theirs.exact() == plane.edge(b, j)
+    if not @clears_edge(theirs, gap) { return false }
+  }
+
+  true
+}
+
+fn Outline.clears_edge(self, theirs: Edge, gap: Int) -> Bool {
+  proved require gap >= 1
+  claim result == every i in 0..@points.size {
+    not come_within(plane.edge(@exact(), i), theirs.exact(), gap)
+  }
+
+  bounds = theirs.bounds()
+  reach = bounds.grown(gap)
+  if not reach.meets(@bounds) {
+    prove every i in 0..@points.size {
+      not come_within(plane.edge(@exact(), i), theirs.exact(), gap)
+    } by {
+      plane.far_frames_part_edges(
+        plane.edge(@exact(), i),
+        theirs.exact(),
+        @bounds.exact(),
+        bounds.exact(),
+        gap,
+      )
+    }
+
+    return true
+  }
+
+  for index in 0..@points.size {
+    invariant every i in 0..index {
+      not come_within(plane.edge(@exact(), i), theirs.exact(), gap)
+    }
+
+    ours = @edge(index)
+    prove ours.exact() == plane.edge(@exact(), index)
+    proof plane.far_frames_part_edges(
+      ours.exact(),
+      theirs.exact(),
+      ours.bounds().exact(),
+      bounds.exact(),
+      gap,
+    )
+    if reach.meets(ours.bounds()) and ours.is_near(theirs, gap) { return false }
   }
 
   true
