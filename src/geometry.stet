@@ -293,6 +293,26 @@ fn Outline.clears_edge(self, theirs: Edge, gap: Int) -> Bool {
   true
 }
 
+// Outlines whose bounds are far apart needn't be tested.
+pub proof fn far_bounds_keep_clear(a: Outline, b: Outline, offset: Vector, gap: Int) {
+  require gap >= 1
+
+  spec moved = Frame {
+    left: b.bounds.left + offset.x,
+    top: b.bounds.top + offset.y,
+    right: b.bounds.right + offset.x,
+    bottom: b.bounds.bottom + offset.y,
+  }
+
+  claim if a.bounds.exact().is_far_from(moved, gap) {
+    keep_clear(a.exact(), b.exact_at(offset), gap)
+  }
+
+  if a.bounds.exact().is_far_from(moved, gap) {
+    plane.far_frames_keep_clear(a.exact(), b.exact_at(offset), a.bounds.exact(), moved, gap)
+  }
+}
+
 // The distance from a point to the filled outline, rounded down.
 pub fn Outline.distance_to(self, point: Point) -> Int {
   if @encloses(point) { return 0 }

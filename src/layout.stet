@@ -2,6 +2,7 @@
 // scatter and the repairs propose.
 import ./design { Design }
 import ./geometry { Outline, Point, origin }
+import ./plane { Vector, keep_clear }
 
 // One copy of a motif. Its center is in the tile, though its outline may run over the edges.
 pub data Placement { motif: Size, pose: Size, at: Point }
@@ -40,20 +41,28 @@ spec fn is_allowed(design: Design, placement: Placement) -> Bool {
 // `a` keeps its clearance from `b` in every tile of an endless bolt.
 spec fn clears_repeats(design: Design, a: Placement, b: Placement, is_itself: Bool) -> Bool {
   is_allowed(design, a) and is_allowed(design, b) and every column: Int, row: Int {
-    x = b.at.x + column * design.tile.width - a.at.x
-    y = b.at.y + row * design.tile.height + column * design.tile.drop() - a.at.y
-    (is_itself and column == 0 and row == 0)
-      or are_apart(a.outline(design), b.outline(design), x, y, design.clearance)
+    (is_itself and column == 0 and row == 0) or clears_repeat(design, a, b, column, row)
   }
 }
 
-// With `b` moved by x and y, either the bounds are far apart or the outlines pass the exact test.
-spec fn are_apart(a: Outline, b: Outline, x: Int, y: Int, gap: Int) -> Bool {
-  b.bounds.left + x - a.bounds.right > gap
-    or a.bounds.left - (b.bounds.right + x) > gap
-    or b.bounds.top + y - a.bounds.bottom > gap
-    or a.bounds.top - (b.bounds.bottom + y) > gap
-    or any offset: Point { offset.x == x and offset.y == y and a.clears(b, offset, gap) }
+spec fn clears_repeat(design: Design, a: Placement, b: Placement, column: Int, row: Int) -> Bool {
+  require is_allowed(design, a) and is_allowed(design, b)
+
+  theirs = b.outline(design).exact_at(step_to_repeat(design, a, b, column, row))
+  keep_clear(a.outline(design).exact(), theirs, design.clearance)
+}
+
+spec fn step_to_repeat(
+  design: Design,
+  a: Placement,
+  b: Placement,
+  column: Int,
+  row: Int,
+) -> Vector {
+  Vector {
+    x: b.at.x + column * design.tile.width - a.at.x,
+    y: b.at.y + row * design.tile.height + column * design.tile.drop() - a.at.y,
+  }
 }
 
 // Starts with every motif unplaced.
@@ -72,10 +81,32 @@ fn is_clear(design: Design, a: Placement, b: Placement, is_itself: Bool) -> Bool
   step = b.at.minus(a.at)
   shifts =
     design.tile.shifts_to_meet(theirs.bounds.moved(step), ours.bounds.grown(design.clearance))
-  shifts.all(
+  are_all_clear = shifts.all(
     shift => (is_itself and shift == origin)
       or ours.clears(theirs, step.plus(shift), design.clearance)
   )
+
+  prove every column: Int, row: Int {
+    if are_all_clear and not (is_itself and column == 0 and row == 0) {
+      clears_repeat(design, a, b, column, row)
+    }
+  } by {
+    geometry.far_bounds_keep_clear(
+      ours,
+      theirs,
+      step_to_repeat(design, a, b, column, row),
+      design.clearance,
+    )
+    prove design.tile.accounts_for(
+      shifts,
+      theirs.bounds.moved(step),
+      ours.bounds.grown(design.clearance),
+      column,
+      row,
+    )
+  }
+
+  are_all_clear
 }
 
 // Whether a placement is clear of its own repeats, and of all the placed motifs.
