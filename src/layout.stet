@@ -74,7 +74,7 @@ pub fn Layout.new(take design: Design) -> Layout {
 
 fn is_clear(design: Design, a: Placement, b: Placement, is_itself: Bool) -> Bool {
   proved require is_allowed(design, a) and is_allowed(design, b)
-  claim if result { clears_repeats(design, a, b, is_itself) }
+  claim result == clears_repeats(design, a, b, is_itself)
 
   ours = a.outline(design)
   theirs = b.outline(design)
@@ -110,11 +110,18 @@ fn is_clear(design: Design, a: Placement, b: Placement, is_itself: Bool) -> Bool
 }
 
 // Whether a placement is clear of its own repeats, and of all the placed motifs.
+spec fn Layout.keeps_clear_of(self, placement: Placement) -> Bool {
+  clears_repeats(@design, placement, placement, true)
+    and every other in @placed { clears_repeats(@design, placement, other, false) }
+}
+
 fn Layout.has_room(self, placement: Placement) -> Bool {
   proved require is_allowed(@design, placement)
-  claim if result {
-    clears_repeats(@design, placement, placement, true)
-      and every other in @placed { clears_repeats(@design, placement, other, false) }
+  claim result == @keeps_clear_of(placement)
+
+  prove if clears_repeats(@design, placement, placement, true) {
+    clears_repeat(@design, placement, placement, 1, 0)
+      and clears_repeat(@design, placement, placement, 0, 1)
   }
 
   @placed.all(other => is_clear(@design, placement, other, is_itself: false))
@@ -132,7 +139,11 @@ fn clears_next_repeats(design: Design, outline: Outline) -> Bool {
 pub fn Layout.place(edit self, motif: Size, pose: Size, at: Point) -> Bool {
   require motif < @design.motifs.size, pose < @design.motifs[motif].poses.size
   claim identical(@design, old @design)
-  claim if result { @placed.size == (old @placed).size + 1 } else { identical(self, old self) }
+
+  // No spot that has room is refused, so a gap of exactly the clearance is enough.
+  spec wanted = Placement { motif, pose, at: (old @design).tile.wrap(at) }
+  claim result == ((old @unplaced)[motif] > 0 and (old self).keeps_clear_of(wanted))
+  claim if result { @placed == old @placed + [wanted] } else { identical(self, old self) }
 
   placement = Placement { motif, pose, at: @design.tile.wrap(at) }
   if @unplaced[motif] == 0 or not @has_room(placement) { return false }

@@ -30,7 +30,18 @@ pub fn Tile.drop(self) -> Int {
 
 // The shift from the first tile to one of its repeats.
 pub fn Tile.shift(self, column: Int, row: Int) -> Point {
+  claim @is_shift_to(column, row, result.x, result.y)
+
   Point(column * @width, row * @height + column * @drop())
+}
+
+pub spec fn Tile.is_shift_to(self, column: Int, row: Int, x: Int, y: Int) -> Bool {
+  x == column * @width and y == row * @height + column * @drop()
+}
+
+// Whether x and y are the shift to some repeat.
+pub spec fn Tile.is_shift(self, x: Int, y: Int) -> Bool {
+  any column: Int, row: Int { @is_shift_to(column, row, x, y) }
 }
 
 // Whether `moving` meets `fixed` once it's shifted by x and y.
@@ -60,6 +71,11 @@ pub fn Tile.shifts_to_meet(self, moving: Bounds, fixed: Bounds) -> List<Point> {
   // No repeat is missed, however far away it is.
   claim every column: Int, row: Int { @accounts_for(result, moving, fixed, column, row) }
 
+  // Nothing else is listed.
+  claim every shift in result {
+    @is_shift(shift.x, shift.y) and meets_at(moving, fixed, shift.x, shift.y)
+  }
+
   var shifts = List<Point>()
   first_column = (fixed.left - moving.right).ceil_div(@width)
   last_column = (fixed.right - moving.left).floor_div(@width)
@@ -68,12 +84,20 @@ pub fn Tile.shifts_to_meet(self, moving: Bounds, fixed: Bounds) -> List<Point> {
       if c < column { @accounts_for(shifts, moving, fixed, c, r) }
     }
 
+    invariant every shift in shifts {
+      @is_shift(shift.x, shift.y) and meets_at(moving, fixed, shift.x, shift.y)
+    }
+
     slide = column * @drop()
     first_row = (fixed.top - moving.bottom - slide).ceil_div(@height)
     last_row = (fixed.bottom - moving.top - slide).floor_div(@height)
     for row in first_row..last_row + 1 {
       invariant every c: Int, r: Int {
         if c < column or (c == column and r < row) { @accounts_for(shifts, moving, fixed, c, r) }
+      }
+
+      invariant every shift in shifts {
+        @is_shift(shift.x, shift.y) and meets_at(moving, fixed, shift.x, shift.y)
       }
 
       shifts.push(@shift(column, row))
@@ -86,9 +110,13 @@ pub fn Tile.shifts_to_meet(self, moving: Bounds, fixed: Bounds) -> List<Point> {
 // Returns the repeat of a point that's in the first tile.
 pub fn Tile.wrap(self, point: Point) -> Point {
   claim 0 <= result.x < @width and 0 <= result.y < @height
+  claim @is_shift(point.x - result.x, point.y - result.y)
 
   column = point.x.floor_div(@width)
-  Point(point.x.floor_mod(@width), (point.y - column * @drop()).floor_mod(@height))
+  y = point.y - column * @drop()
+  inside = Point(point.x.floor_mod(@width), y.floor_mod(@height))
+  prove @is_shift_to(column, y.floor_div(@height), point.x - inside.x, point.y - inside.y)
+  inside
 }
 
 // Returns the shortest step from one point to any repeat of another.
