@@ -57,8 +57,29 @@ const palette: List<Color> = ["#d1593f", "#5b7f62", "#e3ad45", "#35506e", "#dd9a
 
 pub fn parse(source: [u8]) -> Design {
   file = json.decode_strict<DesignFile>(source) catch e { fail InvalidDesign { message: "{e}" } }
+  from_file(file)
+}
+
+// The motif has the entry's name and quantity, and a pose for each of its rotations and no other.
+spec fn is_as_entered(motif: Motif, entry: MotifEntry) -> Bool {
+  motif.name == entry.name
+    and motif.quantity == entry.quantity
+    and motif.poses.size == entry.rotations.size
+    and every index, pose in motif.poses { identical(pose.degrees, F64(entry.rotations[index])) }
+}
+
+fn from_file(file: DesignFile) -> Design {
+  claim if succeeds {
+    result.tile.repeat == file.tile.repeat
+      and result.motifs.size == file.motifs.size
+      and every index, motif in result.motifs { is_as_entered(motif, file.motifs[index]) }
+  }
+
   var motifs = List<Motif>()
   for index, entry in file.motifs {
+    invariant motifs.size == index
+      and every i, motif in motifs { is_as_entered(motif, file.motifs[i]) }
+
     if motifs.any(motif => motif.name == entry.name) {
       fail InvalidDesign { message: "two motifs are named {entry.name}" }
     }

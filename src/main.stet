@@ -30,6 +30,24 @@ Options is cli.Cli { design as "DESIGN", folder as "FOLDER" }
 type Failure = bad_input(Text) | write_failed(Text)
 
 fn run(options: Options) {
+  // Both pictures and the report show the repaired layout, of the design that was read.
+  claim before drawing.tile(layout) {
+    last repair.improve returned outcome
+      and identical(layout, outcome.survey.layout)
+      and last design.parse returned wanted
+      and identical(layout.design, wanted)
+  }
+
+  claim before preview.draw(shown, repeats) {
+    last repair.improve returned outcome
+      and identical(shown, outcome.survey)
+      and repeats == options.repeats
+  }
+
+  claim before report.summary(_, reported) {
+    last repair.improve returned outcome and identical(reported, outcome)
+  }
+
   source = io.read(options.design.path()) catch e { fail Failure.bad_input("{e}") }
   wanted = design.parse(source) catch InvalidDesign(e) {
     fail Failure.bad_input("{options.design.text()}: {e.message}")
