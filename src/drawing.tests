@@ -1,4 +1,7 @@
+import random
+import vectors { vec2 }
 import ./design { Motif }
+import ./model
 import ./samples
 
 test "a motif on a corner is one group of four parts" {
@@ -30,4 +33,27 @@ test "each motif has its own color, on the design's background" {
   expect svg.contains("<rect width='100' height='100' fill='#fff'/>")
   expect svg.contains("<polygon fill='#f00' points='15,15 ")
   expect svg.contains("<polygon fill='#000' points='45,45 ")
+}
+
+test "the tile has each part of the bolt that lies on it once, and nothing else" (seed: u32) {
+  var rng = random.new(seed)
+  layout = samples.any_layout(edit rng)
+  (width, height) = (F64(layout.design.tile.width), F64(layout.design.tile.height))
+  edges = [vec2(0.0, 0.0), vec2(width, 0.0), vec2(width, height), vec2(0.0, height)]
+
+  var drawn = tile(layout)
+    .text()
+    .lines()
+    .filter_map(line => line.cut_text("points='").1)
+    .map(rest => Text(rest.trim_suffix("'/>")))
+  for polygon in samples.polygons_near(layout, edges[2].scale(0.5), max(width, height) / 2.0) {
+    points = polygon.map(spot => "{spot.x / 1000.0},{spot.y / 1000.0}").join(" ")
+    if drawn.find(points) is some(index) {
+      _ = drawn.remove(index)
+    } else {
+      expect model.distance_between(edges, polygon) > 0.0
+    }
+  }
+
+  expect drawn.is_empty()
 }
