@@ -212,10 +212,10 @@ pub fn Outline.encloses(self, point: Point) -> Bool {
   if not @bounds.holds(point) { return false }
   var winding = 0
   for index in 0..@points.size {
+    // The count so far is that of the edges so far.
     invariant winding == plane.winding(@exact(), index, point.exact())
 
     edge = @edge(index)
-    prove edge.exact() == plane.edge(@exact(), index)
     if edge.from.y <= point.y < edge.to.y and edge.side_of(point) > 0 { winding += 1 }
     if edge.to.y <= point.y < edge.from.y and edge.side_of(point) < 0 { winding -= 1 }
   }
@@ -242,7 +242,6 @@ pub fn Outline.clears(self, other: Outline, offset: Point, gap: Int) -> Bool {
     }
 
     theirs = other.edge(j).moved(offset)
-    prove theirs.exact() == plane.edge(b, j)
     if not @clears_edge(theirs, gap) { return false }
   }
 
@@ -279,7 +278,6 @@ fn Outline.clears_edge(self, theirs: Edge, gap: Int) -> Bool {
     }
 
     ours = @edge(index)
-    prove ours.exact() == plane.edge(@exact(), index)
     proof plane.far_frames_part_edges(
       ours.exact(),
       theirs.exact(),

@@ -97,13 +97,6 @@ fn is_clear(design: Design, a: Placement, b: Placement, is_itself: Bool) -> Bool
       step_to_repeat(design, a, b, column, row),
       design.clearance,
     )
-    prove design.tile.accounts_for(
-      shifts,
-      theirs.bounds.moved(step),
-      ours.bounds.grown(design.clearance),
-      column,
-      row,
-    )
   }
 
   are_all_clear

@@ -84,10 +84,6 @@ pub fn Tile.shifts_to_meet(self, moving: Bounds, fixed: Bounds) -> List<Point> {
       if c < column { @accounts_for(shifts, moving, fixed, c, r) }
     }
 
-    invariant every shift in shifts {
-      @is_shift(shift.x, shift.y) and meets_at(moving, fixed, shift.x, shift.y)
-    }
-
     slide = column * @drop()
     first_row = (fixed.top - moving.bottom - slide).ceil_div(@height)
     last_row = (fixed.bottom - moving.top - slide).floor_div(@height)

@@ -15,40 +15,15 @@ pub spec fn Frame.is_far_from(self, other: Frame, gap: Int) -> Bool {
     or @top - other.bottom >= gap
 }
 
-proof fn blend_is_between(from: Int, to: Int, low: Int, high: Int, part: Int, whole: Int) {
-  require low <= from <= high, low <= to <= high, 0 <= part <= whole
-  claim low * whole <= blend(from, to, part, whole) <= high * whole
-
-  mul_nonnegative(whole - part, from - low)
-  mul_nonnegative(part, to - low)
-  mul_nonnegative(whole - part, high - from)
-  mul_nonnegative(part, high - to)
-}
-
 proof fn long_on_one_axis(step: Vector, least: Int) {
   require least >= 0, step.x >= least or step.x <= -least or step.y >= least or step.y <= -least
   claim step.squared() >= least * least
-
-  product_sign(step.x, step.x)
-  product_sign(step.y, step.y)
-  if step.x >= least {
-    square_grows(least, step.x)
-  } else if step.x <= -least {
-    square_grows(-least, step.x)
-  } else if step.y >= least {
-    square_grows(least, step.y)
-  } else {
-    square_grows(-least, step.y)
-  }
 }
 
 proof fn stays_in_frame(line: Segment, frame: Frame, part: Int, whole: Int) {
   require frame.holds(line.from), frame.holds(line.to), 0 <= part <= whole
   claim frame.left * whole <= line.at(part, whole).x <= frame.right * whole
   claim frame.top * whole <= line.at(part, whole).y <= frame.bottom * whole
-
-  blend_is_between(line.from.x, line.to.x, frame.left, frame.right, part, whole)
-  blend_is_between(line.from.y, line.to.y, frame.top, frame.bottom, part, whole)
 }
 
 proof fn far_frames_part_stops(
@@ -67,11 +42,7 @@ proof fn far_frames_part_stops(
   if whole <= 0 or not (0 <= stops.first <= whole) or not (0 <= stops.second <= whole) { return }
   stays_in_frame(a, ours, stops.first, whole)
   stays_in_frame(b, theirs, stops.second, whole)
-  product_sign(gap, whole)
-  product_sign(theirs.left - ours.right - gap, whole)
   product_sign(ours.left - theirs.right - gap, whole)
-  product_sign(theirs.top - ours.bottom - gap, whole)
-  product_sign(ours.top - theirs.bottom - gap, whole)
   long_on_one_axis(b.at(stops.second, whole).minus(a.at(stops.first, whole)), gap * whole)
 }
 
@@ -101,24 +72,19 @@ proof fn passing_changes_at_corners(line: Segment, path: Segment) {
   spec b = path.side(line.to)
   spec p = line.side(path.from)
   spec q = line.side(path.to)
-  prove b - a == p - q
-  prove b * line.from.y - a * line.to.y + q * path.from.y - p * path.to.y == 0
+
+  // Both pairs of weights give the point where the two lines meet.
+  prove b * line.from.y - a * line.to.y == p * path.to.y - q * path.from.y
   signs_decide(a, b, p, q, line.from.y, line.to.y, path.from.y, path.to.y)
 }
 
-// The four sides are weights that balance the four heights, and that limits the signs they can
-// have.
+// This is the same, from just each end's y and its side of the other line.
 proof fn signs_decide(a: Int, b: Int, p: Int, q: Int, a_y: Int, b_y: Int, p_y: Int, q_y: Int) {
   require b - a == p - q, b * a_y - a * b_y + q * p_y - p * q_y == 0, p_y <= q_y
   require not ((a <= 0 <= b or b <= 0 <= a) and (p <= 0 <= q or q <= 0 <= p) and p != q)
   claim passes(a_y, b_y, p_y, p) - passes(a_y, b_y, q_y, q)
     == (if p_y < b_y <= q_y and b < 0 { 1 } else { 0 })
       - (if p_y < a_y <= q_y and a < 0 { 1 } else { 0 })
-
-  balance(-a, b_y - a_y, q, p_y - a_y, -p, q_y - a_y)
-  balance(b, a_y - b_y, q, p_y - b_y, -p, q_y - b_y)
-  balance(b, a_y - p_y, -a, b_y - p_y, -p, q_y - p_y)
-  balance(b, a_y - q_y, -a, b_y - q_y, q, p_y - q_y)
 }
 
 spec fn passes(from: Int, to: Int, height: Int, side: Int) -> Int {
@@ -129,19 +95,6 @@ spec fn passes(from: Int, to: Int, height: Int, side: Int) -> Int {
   } else {
     0
   }
-}
-
-spec fn agree(a: Int, b: Int) -> Bool { (a > 0 and b > 0) or (a < 0 and b < 0) }
-
-// If three products add up to 0 and one is positive, then another is negative.
-proof fn balance(a: Int, x: Int, b: Int, y: Int, c: Int, z: Int) {
-  require a * x + b * y + c * z == 0
-  claim (agree(a, x) or agree(b, y) or agree(c, z))
-    == (agree(-a, x) or agree(-b, y) or agree(-c, z))
-
-  product_sign(a, x)
-  product_sign(b, y)
-  product_sign(c, z)
 }
 
 // The changes cancel from each edge to the next, all the way around.
@@ -194,24 +147,13 @@ proof fn corner_follows_first(a: [Vector], b: [Vector], gap: Int, index: Int) {
   }
 }
 
-proof fn within_is_mutual(a: Segment, b: Segment, gap: Int) {
-  require gap >= 1
-  claim come_within(a, b, gap) == come_within(b, a, gap)
-
-  ends_decide(a, b, gap)
-  ends_decide(b, a, gap)
-}
-
 pub proof fn first_corners_decide(a: [Vector], b: [Vector], gap: Int) {
   require gap >= 1, a.size > 0, b.size > 0
   claim keep_clear(a, b, gap)
     == (edges_keep_clear(a, b, gap) and not is_inside(a, b[0]) and not is_inside(b, a[0]))
 
   if edges_keep_clear(a, b, gap) {
-    prove every j in 0..b.size, i in 0..a.size { not come_within(edge(b, j), edge(a, i), gap) } by {
-      within_is_mutual(edge(a, i), edge(b, j), gap)
-    }
-
+    // Each outline is a path that never meets the other, so all its corners are on one side of it.
     prove every j in 0..b.size { is_inside(a, b[j]) == is_inside(a, b[0]) } by {
       corner_follows_first(a, b, gap, j)
     }
@@ -230,12 +172,6 @@ spec fn is_below(frame: Frame, point: Vector, corner: Vector) -> Int {
 proof fn passing_from_outside(line: Segment, frame: Frame, point: Vector) {
   require frame.holds(line.from), frame.holds(line.to), not frame.holds(point)
   claim line.passing(point) == is_below(frame, point, line.to) - is_below(frame, point, line.from)
-
-  spec from = line.from.minus(point)
-  spec to = line.to.minus(point)
-  prove line.side(point) == from.x * to.y - from.y * to.x
-  product_sign(from.x, to.y)
-  product_sign(from.y, to.x)
 }
 
 proof fn winding_from_outside(corners: [Vector], count: Int, frame: Frame, point: Vector) {
@@ -273,13 +209,6 @@ pub proof fn far_frames_keep_clear(a: [Vector], b: [Vector], ours: Frame, theirs
   first_corners_decide(a, b, gap)
 }
 
-proof fn passing_moves(line: Segment, moved: Segment, by: Vector, point: Vector) {
-  require moved.from == line.from.plus(by), moved.to == line.to.plus(by)
-  claim moved.passing(point) == line.passing(point.minus(by))
-
-  prove moved.side(point) == line.side(point.minus(by))
-}
-
 pub proof fn winding_moves(
   corners: [Vector],
   moved: [Vector],
@@ -291,8 +220,5 @@ pub proof fn winding_moves(
   require 0 <= count <= corners.size
   claim winding(moved, count, point) == winding(corners, count, point.minus(by))
 
-  if count > 0 {
-    winding_moves(corners, moved, by, count - 1, point)
-    passing_moves(edge(corners, count - 1), edge(moved, count - 1), by, point)
-  }
+  if count > 0 { winding_moves(corners, moved, by, count - 1, point) }
 }

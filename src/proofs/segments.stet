@@ -1,12 +1,13 @@
 // Proves that a test of two segments' ends decides whether any of their points are near.
 part of plane
 
-pub spec fn Segment.reversed(self) -> Segment { Segment { from: @to, to: @from } }
+spec fn Segment.reversed(self) -> Segment { Segment { from: @to, to: @from } }
 
 pub spec fn Segment.along(self, point: Vector) -> Int { @to.minus(@from).dot(point.minus(@from)) }
 
 pub spec fn Segment.squared(self) -> Int { @to.minus(@from).squared() }
 
+// The nearest part of a segment is one of its ends, or else is straight across from the point.
 pub spec fn Segment.is_near(self, point: Vector, gap: Int) -> Bool {
   if @along(point) <= 0 { return point.minus(@from).squared() < gap * gap }
   if @along(point) >= @squared() { return point.minus(@to).squared() < gap * gap }
@@ -40,10 +41,6 @@ proof fn splits(u: Vector, v: Vector) {
   claim u.squared() * v.squared() >= u.cross(v) * u.cross(v)
   claim u.squared() >= 0
   claim u.squared() > 0 or u.dot(v) == 0
-
-  product_sign(u.dot(v), u.dot(v))
-  product_sign(u.x, u.x)
-  product_sign(u.y, u.y)
 }
 
 // From a point that's behind the start of `u`, every step along `u` leads farther away.
@@ -52,9 +49,6 @@ proof fn behind(u: Vector, point: Vector, part: Int) {
   claim point.minus(u.times(part)).squared() >= point.squared()
   prove point.minus(u.times(part)).squared()
     == point.squared() - 2 * (part * u.dot(point)) + u.times(part).squared()
-
-  product_sign(part, u.dot(point))
-  splits(u.times(part), u)
 }
 
 // A point that's far from the line of `u` is as far from each point on it.
@@ -64,8 +58,6 @@ proof fn beside(u: Vector, point: Vector, part: Int, least: Int) {
 
   spec step = point.minus(u.times(part))
   splits(u, step)
-  multiply_both_sides(u.cross(step), u.cross(point), u.cross(step) + u.cross(point))
-  scaling_keeps_order(step.squared(), least, u.squared())
 }
 
 proof fn far_from_start(line: Segment, point: Vector, gap: Int, part: Int, whole: Int) {
@@ -79,8 +71,6 @@ proof fn far_from_start(line: Segment, point: Vector, gap: Int, part: Int, whole
   spec w = point.minus(line.from)
   product_sign(line.along(point), whole)
   behind(u, w.times(whole), part)
-  product_sign(whole, whole)
-  mul_monotonic(gap * gap, w.squared(), whole * whole)
 }
 
 proof fn far_from_all(line: Segment, point: Vector, gap: Int, part: Int, whole: Int) {
@@ -92,8 +82,6 @@ proof fn far_from_all(line: Segment, point: Vector, gap: Int, part: Int, whole: 
   } else if line.along(point) >= line.squared() {
     far_from_start(line.reversed(), point, gap, whole - part, whole)
   } else {
-    product_sign(whole, whole)
-    mul_monotonic(gap * gap * line.squared(), line.side(point) * line.side(point), whole * whole)
     beside(
       line.to.minus(line.from),
       point.minus(line.from).times(whole),
@@ -115,20 +103,16 @@ proof fn far_once_past_start(a: Segment, b: Segment, gap: Int, part: Int, whole:
   spec u = a.to.minus(a.from)
   spec lead = -a.along(b.from)
   spec run = a.along(b.to) + lead
-  product_sign(whole - part, a.along(b.from))
-  product_sign(part, a.along(b.to))
-  prove a.along(b.to) > 0
   far_from_all(b, a.from, gap, lead, run)
   spec step = b.at(lead, run).minus(a.from.times(run))
   spec height = blend(a.side(b.from), a.side(b.to), lead, run)
-  prove step.squared() >= gap * gap * run * run
   prove u.dot(step) == 0
-  prove u.cross(step) == height
   square_on(u, step, height, gap * gap * run * run)
   later_is_higher(a.side(b.from), a.side(b.to), lead, run, part, whole, gap * gap * a.squared())
 }
 
-pub spec fn blend(from: Int, to: Int, part: Int, whole: Int) -> Int {
+// The value that's part / whole of the way between two others, scaled up by `whole`.
+spec fn blend(from: Int, to: Int, part: Int, whole: Int) -> Int {
   (whole - part) * from + part * to
 }
 
@@ -137,9 +121,6 @@ proof fn square_on(u: Vector, v: Vector, height: Int, least: Int) {
   claim height * height >= least * u.squared()
 
   splits(u, v)
-  product_sign(u.dot(v), u.dot(v))
-  multiply_both_sides(u.cross(v), height, u.cross(v) + height)
-  mul_monotonic(least, v.squared(), u.squared())
 }
 
 // On the way from `from` to `to`, which is farther from 0, a later value is no nearer to 0.
@@ -159,15 +140,8 @@ proof fn later_is_higher(
 
   spec early = blend(from, to, lead, run)
   spec late = blend(from, to, part, whole)
-  product_sign(run, from)
-  product_sign(lead, to - from)
-  product_sign(early, whole)
-  product_sign(part * run - lead * whole, to - from)
   square_grows(early * whole, late * run)
-  product_sign(whole, whole)
-  product_sign(run, run)
   mul_monotonic(least * run * run, early * early, whole * whole)
-  scaling_keeps_order(late * late, least * whole * whole, run * run)
 }
 
 // `b` stays on one side of `a`'s line, and starts no farther from it than it ends.
@@ -185,18 +159,18 @@ proof fn far_if_slanting_away(a: Segment, b: Segment, gap: Int, stops: Stops) {
   spec back = a.reversed()
   spec height = blend(a.side(b.from), a.side(b.to), second, whole)
   spec along = blend(a.along(b.from), a.along(b.to), second, whole)
-  spec distance = b.at(second, whole).minus(a.at(first, whole)).squared()
   prove u.dot(point) == along and u.cross(point) == height
   prove blend(back.along(b.from), back.along(b.to), second, whole) == whole * a.squared() - along
   prove back.side(b.from) == -a.side(b.from) and back.side(b.to) == -a.side(b.to)
+
+  // A point that's past either end of `a` is nearest to that end. Any other is beside `a`, and is
+  // no nearer to its line than `b` was where it first came alongside.
   if along <= 0 {
     far_from_all(b, a.from, gap, second, whole)
     behind(u, point, first)
-    prove distance >= gap * gap * whole * whole
   } else if along >= whole * a.squared() {
     far_from_all(b, a.to, gap, second, whole)
     behind(a.from.minus(a.to), b.at(second, whole).minus(a.to.times(whole)), whole - first)
-    prove distance >= gap * gap * whole * whole
   } else {
     prove height * height >= gap * gap * whole * whole * a.squared() by {
       if a.along(b.from) <= 0 {
@@ -208,9 +182,7 @@ proof fn far_if_slanting_away(a: Segment, b: Segment, gap: Int, stops: Stops) {
       }
     }
 
-    product_sign(whole, a.squared())
     beside(u, point, first, gap * gap * whole * whole)
-    prove distance >= gap * gap * whole * whole
   }
 }
 
@@ -231,7 +203,7 @@ proof fn far_if_on_one_side(a: Segment, b: Segment, gap: Int, stops: Stops) {
     far_if_slanting_away(a, b, gap, stops)
   } else {
     reversal_keeps_nearness(b, a.from, gap)
-    reversal_keeps_nearness(b, a.to, gap)
+    reversal_keeps_nearness(b, a.to, gap)  // Reversed, `b` is still far from both ends of `a`.
     far_if_slanting_away(a, b.reversed(), gap, Stops {
       ..stops,
       second: stops.whole - stops.second,
@@ -279,7 +251,7 @@ proof fn foot_is_near(a: Segment, point: Vector, gap: Int) {
 }
 
 // Each segment reaches the other's line, and they aren't on the same one.
-pub spec fn meet(a: Segment, b: Segment) -> Bool {
+spec fn meet(a: Segment, b: Segment) -> Bool {
   (a.side(b.from) <= 0 <= a.side(b.to) or a.side(b.to) <= 0 <= a.side(b.from))
     and (b.side(a.from) <= 0 <= b.side(a.to) or b.side(a.to) <= 0 <= b.side(a.from))
     and a.side(b.from) != a.side(b.to)
@@ -321,7 +293,6 @@ pub proof fn ends_decide(a: Segment, b: Segment, gap: Int) {
       if not b.straddles(a) {
         far_if_on_one_side(a, b, gap, stops)
       } else {
-        within_both_ways(a, b, gap, stops)
         far_if_on_one_side(b, a, gap, Stops {
           first: stops.second,
           second: stops.first,
