@@ -158,7 +158,11 @@ test "runs that lie side by side are marked once, along the worst, and score for
 ) {
   var rng = random.new(seed)
   layout = samples.any_layout(edit rng)
-  finder = Finder(layout.design.tile, Gauge.of(layout))
+
+  // With a lower limit there are many short runs, which only overlap if they're lined up right.
+  usual = Gauge.of(layout)
+  finder =
+    Finder(layout.design.tile, Gauge { ..usual, lane_length: usual.lane_length / each(1, 8) })
   blocked = blocked_in(layout, finder)
   var expected = List<Flaw>()
   for way, runs in finder.runs_by_ruling(blocked) {

@@ -42,6 +42,11 @@ test "a hole and a lane are drawn at their true sizes" {
     .contains("<path d='M1,2 L3,4' stroke-width='5.5' ")
 }
 
+test "a stripe's dashes run between its twins, and a clump's link joins them" {
+  svg = draw(Survey.of(samples.squares_at(:straight, [(10, 40), (30, 42)])), 1).text()
+  expect svg.contains("<path d='M0,41 L100,41' ") and svg.contains("<path d='M10,40 L30,42' ")
+}
+
 test "slight flaws are fainter" {
   (severity, opacity) = each((1, 0.41), (30, 0.7), (60, 1.0), (5000, 1.0))
   found = Flaw { kind: :hole(flaw.Hole { center: origin, radius: 1 }), severity }

@@ -2,6 +2,7 @@ import random
 import ./model
 import ./samples { at_mm, squares_at }
 import ./scatter
+import ./survey { Survey }
 
 fn flaws_in(layout: Layout) -> List<Flaw> {
   find(layout, Gauge.of(layout), direction.all(layout.design.tile))
@@ -73,6 +74,7 @@ test "the stripes hold just the twins that crowd into a band, by a plain count" 
 
   family = families(layout, Gauge.of(layout)).first() else return
   width = F64(family.stripe_width())
+  surveyed = Survey.of(layout).flaws
   for way in direction.all(layout.design.tile) {
     step = model.spot(way.point(way.length, 0.0))
     period = F64(layout.design.tile.area()) / step.length()
@@ -96,6 +98,7 @@ test "the stripes hold just the twins that crowd into a band, by a plain count" 
     var marked = Set<Size>()
     for found in stripes(layout, family, way) {
       :stripe(twins, band) = found.kind else panic("expected a stripe")
+      expect surveyed.has(found)
       marked.extend(twins.members)
       expect (model.spot(band.to.minus(band.from)) - step).length() < 2.0
       for index in twins.members {
