@@ -4,6 +4,10 @@
 - Clumps and stripes are judged against an even spread over the whole tile. Where flowers cover some
   60% of it or more, the dots in the pockets and channels between them are reported as clumps and
   stripes, however evenly they fill those. Should they be excused?
+- A gap that's only just over its limit may get no mark, and a repair can lower the score by sliding
+  it off the measuring grid. A 10 mm square on a 12 mm tile leaves 2 mm lanes, which most seeds miss
+  though the limit is 1.8 mm. README.md gives the margins. Are they small enough? A finer grid would
+  be slower, and would change the print that each seed gives.
 
 ## Rules that must always hold
 1. Motifs keep their clearance across every seam, from each other and from their own repeats.
@@ -14,6 +18,7 @@
 5. The tile is seamless: whatever leaves by one edge comes back where my repeat says it should.
 6. A hole or a lane that's marked on the preview is really empty.
 7. The ordinary gaps of an even print aren't flaws, whatever its mix of sizes.
+8. A hole or a lane that's over its limit by the margin in README.md is always found.
 
 ## Other rules
 - Lengths are rounded to a micrometer, and the tile's sides to two. A side is at least 1 mm.
@@ -29,6 +34,9 @@
 - A void of over twice the hole limit is reported as several holes.
 - Lanes and stripes are sought in twelve directions: down, across, and the ten slants in which the
   print repeats soonest.
+- A lane may lie in the hollow of a concave motif.
+- A hole's rim is drawn two pixels thick, so it may overlap a motif by one pixel of the preview.
+- The report lists the ten worst flaws, worst first. Their slopes are read from left to right.
 - Flaws among large twins score more, and so do close twins that have the same rotation.
 - A copy isn't the twin of its own repeats, since no move could part them.
 - The same design and options give the same pictures. They replace any that are in the folder.
