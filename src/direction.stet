@@ -14,6 +14,9 @@ pub type Direction {
 
 // Returns down, across and the slants that repeat soonest, which are those that catch the eye.
 pub fn all(tile: Tile) -> List<Direction> {
+  // With no claim here, the proof of main's `run` searches this function for over a minute.
+  claim result.size >= slant_count
+
   var square = List<Direction>(), slants = List<Direction>()
   for column in 0..=slant_count {
     for row in -slant_count..=slant_count {
