@@ -143,3 +143,18 @@ test "the design is never overwritten" with scenarios {
     expect saved("tile.svg") == sample
   })
 }
+
+test "a stem that's drawn as three points in a line may be turned" with scenarios {
+  with_tool(() => {
+    write_file(
+      "design.json",
+      """
+        \{"tile": \{"width": 100, "height": 100, "repeat": "straight"}, "clearance": 1, "motifs": [
+          \{"name": "stem", "quantity": 5, "rotations": [25], "points": [[0, 0], [3.333, 10], [6.667, 20]]}
+        ]}
+        """,
+    )
+    run = run_command("design.json out --tries 10")
+    expect run.exit_code == 0 and run.stdout.contains("stem           5       5         0")
+  })
+}
