@@ -13,9 +13,12 @@ fn is_color(text: Str) -> Bool {
 // A motif at one of its allowed rotations, with its center at the origin.
 pub data Pose { degrees: F64, outline: Outline }
 
+// In square micrometers. The limits for flaws divide by it.
+pub type Area = F64 where it > 0.0
+
 pub data Motif { name: Text, color: Color, quantity: Size, poses: List<Pose> } where poses.size > 0
 
-pub fn Motif.area(self) -> F64 { @poses[0].outline.area() }
+pub fn Motif.area(self) -> Area { @poses[0].outline.area() }
 
 pub data Design { tile: Tile, clearance: Int, background: Color, motifs: List<Motif> }
   where clearance >= 1

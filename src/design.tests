@@ -1,3 +1,8 @@
+import random
+import ./repair
+import ./scatter
+import ./survey { Survey }
+
 const sample = """
   \{"tile": \{"width": 100, "height": 60.5, "repeat": "half-drop"}, "clearance": 2.5, "motifs": [
     \{"name": "dart", "quantity": 4, "rotations": [0, 90], "points": [[10, 0], [11, 3], [9, 3]]},
@@ -56,4 +61,24 @@ test "a damaged design is read or refused, and never panics" (position: u16, byt
   var source = copy sample.bytes
   source[Int(position) % source.size] = byte
   _ = parse(source) catch e { expect not e.message.is_empty() }
+}
+
+// These run from specks and hairlines, whose corners are a micrometer out of line, to plump.
+test "any triangle keeps the area that it's drawn with, and its print can be repaired" (seed: u32) {
+  var rng = random.new(seed)
+  (length, height) = each((3, 1), (20_000, 1), (20_000, 20_000))
+  base = Point(rng.between(-length, length), rng.between(-length, length))
+  apex = Point(base.x / 2 + rng.between(-height, height), base.y / 2 + rng.between(-height, height))
+  if base.cross(apex) == 0 { return }  // That's a line, and is refused.
+
+  points = [base, apex].map(point => "[{geometry.mm(point.x)}, {geometry.mm(point.y)}]").join(", ")
+  design = parse("""
+    \{"tile": \{"width": 100, "height": 100, "repeat": "straight"}, "clearance": 1, "motifs": [
+      \{"name": "a", "quantity": 3, "rotations": [{rng.between(-360, 360)}],
+        "points": [[0, 0], {points}]}
+    ]}
+    """)
+  outcome = repair.improve(Survey.of(scatter.toss(design, edit rng)), 3, edit rng)
+  expect outcome.survey.layout.placed.size == 3
+  expect design.motifs[0].area() == F64(base.cross(apex).abs()) / 2.0
 }
