@@ -16,9 +16,13 @@ pub data Pose { degrees: F64, outline: Outline }
 // In square micrometers. The limits for flaws divide by it.
 pub type Area = F64 where it > 0.0
 
-pub data Motif { name: Text, color: Color, quantity: Size, poses: List<Pose> } where poses.size > 0
-
-pub fn Motif.area(self) -> Area { @poses[0].outline.area() }
+pub data Motif {
+  name: Text,
+  color: Color,
+  quantity: Size,
+  area: Area,  // This is as drawn. A pose's corners are rounded, which can flatten a hairline.
+  poses: List<Pose>,
+} where poses.size > 0
 
 pub data Design { tile: Tile, clearance: Int, background: Color, motifs: List<Motif> }
   where clearance >= 1
@@ -92,6 +96,7 @@ fn from_file(file: DesignFile) -> Design {
       name: entry.name,
       color: entry.color else palette[index % palette.size],
       quantity: entry.quantity,
+      area: outline.area(),
       poses: entry.rotations.map(degrees => Pose { degrees, outline: outline.turned(degrees) }),
     })
   }

@@ -80,5 +80,5 @@ test "any triangle keeps the area that it's drawn with, and its print can be rep
     """)
   outcome = repair.improve(Survey.of(scatter.toss(design, edit rng)), 3, edit rng)
   expect outcome.survey.layout.placed.size == 3
-  expect design.motifs[0].area() == F64(base.cross(apex).abs()) / 2.0
+  expect design.motifs[0].area == F64(base.cross(apex).abs()) / 2.0
 }

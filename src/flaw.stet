@@ -57,7 +57,7 @@ pub data Gauge {
 
 // This depends on which motifs are placed, and not on where they are.
 pub fn Gauge.of(layout: Layout) -> Gauge {
-  var areas = layout.placed.map(each => layout.design.motifs[each.motif].area())
+  var areas = layout.placed.map(each => layout.design.motifs[each.motif].area)
   if areas.is_empty() { areas.push(1.0) }  // A blank tile is measured as if it had one dot.
   count = F64(areas.size)
   spacing = (F64(layout.design.tile.area()) / count).sqrt()

@@ -79,7 +79,7 @@ test "a lane in a motif's hollow is empty, and never runs through its strokes" (
 test "a lane may start and end on one motif" {
   var design = samples.squares(:straight, 1)
   design.tile = Tile { width: 42_000, height: 42_000, repeat: :straight }
-  design.motifs[0].poses[0].outline = samples.comb(2000)
+  design.motifs[0] = samples.motif_of("comb", 1, samples.comb(2000))
   var layout = Layout(design)
   expect layout.place(0, 0, samples.at_mm(21, 21))
   down = lanes_by(Gauge { ..Gauge.of(layout), lane_width: 4000, lane_length: 15_000 }, layout)

@@ -10,6 +10,11 @@ import ./tile { Repeat, Tile }
 
 pub fn at_mm(x: Int, y: Int) -> Point { Point(x * per_mm, y * per_mm) }
 
+pub fn motif_of(name: Str, quantity: Size, outline: Outline, rotations: [F64] = [0.0]) -> Motif {
+  poses = rotations.map(degrees => Pose { degrees, outline: outline.turned(degrees) })
+  Motif { name, color: "#000", quantity, area: outline.area(), poses }
+}
+
 // Upright 10 mm squares on a 100 mm tile, with a clearance of 2 mm.
 pub fn squares(repeat: Repeat, quantity: Size) -> Design {
   outline = Outline([at_mm(-5, -5), at_mm(5, -5), at_mm(5, 5), at_mm(-5, 5)])
@@ -17,9 +22,7 @@ pub fn squares(repeat: Repeat, quantity: Size) -> Design {
     tile: Tile { width: 100 * per_mm, height: 100 * per_mm, repeat },
     clearance: 2 * per_mm,
     background: "#fff",
-    motifs: [
-      Motif { name: "square", color: "#000", quantity, poses: [Pose { degrees: 0.0, outline }] },
-    ],
+    motifs: [motif_of("square", quantity, outline)],
   }
 }
 
@@ -38,12 +41,7 @@ pub fn any_design(edit rng: Rng) -> Design {
     radius = F64(rng.between(3, 30) * per_mm)
     outline = Outline(model.jagged(edit rng, radius).map(spot => Point.nearest(spot.x, spot.y)))
     rotations = List.filled_by(rng.between(1, 3), _ => 360.0 * rng.float())
-    Motif {
-      name: "motif {index}",
-      color: "#000",
-      quantity: rng.between(0, 5),
-      poses: rotations.map(degrees => Pose { degrees, outline: outline.turned(degrees) }),
-    }
+    motif_of("motif {index}", rng.between(0, 5), outline, rotations)
   })
 
   repeat: Repeat = if rng.chance(0.5) { :straight } else { :half_drop }
@@ -77,8 +75,7 @@ pub fn comb(stroke: Int) -> Outline {
 pub fn any_hollow_layout(edit rng: Rng) -> Layout {
   var design = any_design(edit rng)
   degrees = 360.0 * rng.float()
-  pose = Pose { degrees, outline: comb(rng.between(500, 10_000)).turned(degrees) }
-  design.motifs[0] = Motif { name: "comb", color: "#000", quantity: 2, poses: [pose] }
+  design.motifs[0] = motif_of("comb", 2, comb(rng.between(500, 10_000)), [degrees])
   design.tile = Tile { ..design.tile, width: design.tile.width + 45_000, height: 60_000 }
   strewn(design, edit rng)
 }
@@ -100,7 +97,7 @@ fn round_motif(name: Str, quantity: Size, radius: Int) -> Motif {
     Point.nearest(F64(radius) * angle.cos(), F64(radius) * angle.sin())
   }))
 
-  Motif { name, color: "#000", quantity, poses: [Pose { degrees: 0.0, outline }] }
+  motif_of(name, quantity, outline)
 }
 
 const dots_per_row = 12

@@ -20,7 +20,7 @@ pub fn toss(design: Design, edit rng: Rng) -> Layout {
 
   // Large motifs go first, since small ones can still fit between them.
   var order = List.filled_by(design.motifs.size, index => index)
-  order.sort_by(index => -design.motifs[index].area())
+  order.sort_by(index => -design.motifs[index].area)
 
   var layout = Layout(design)
   for motif in order { toss_copies(edit layout, motif, edit rng) }

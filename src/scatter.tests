@@ -33,11 +33,8 @@ test "twins land well apart when there's room" {
 
 test "the largest motifs get the room on an overfull tile" {
   var rng = random.new(1), design = samples.squares(:straight, 1000)
-  var slab = design.motifs[0]
-  (slab.name, slab.quantity) = ("slab", 1)
-  slab.poses[0].outline =
-    geometry.Outline(slab.poses[0].outline.points.map(p => Point(6 * p.x, 6 * p.y)))
-  design.motifs.insert(each(0, 1), slab)
+  corners = design.motifs[0].poses[0].outline.points.map(p => Point(6 * p.x, 6 * p.y))
+  design.motifs.insert(each(0, 1), samples.motif_of("slab", 1, geometry.Outline(corners)))
   layout = toss(design, edit rng)
   expect layout.placed.count(each => design.motifs[each.motif].name == "slab") == 1
 }

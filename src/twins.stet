@@ -35,7 +35,7 @@ fn families(layout: Layout, gauge: Gauge) -> List<Family> {
   for motif, members in by_motif {
     if members.size < 2 { continue }
     spacing = (F64(layout.design.tile.area()) / F64(members.size)).sqrt()
-    radius = (layout.design.motifs[motif].area() / pi).sqrt()
+    radius = (layout.design.motifs[motif].area / pi).sqrt()
     all.push(Family { motif, members, spacing, prominence: radius / gauge.motif_radius })
   }
 
