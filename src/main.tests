@@ -158,3 +158,28 @@ test "a stem that's drawn as three points in a line may be turned" with scenario
     expect run.exit_code == 0 and run.stdout.contains("stem           5       5         0")
   })
 }
+
+test "a motif that dwarfs the tile is left unplaced, without a long search" with scenarios {
+  giant = each(
+    `"points": [[0, 0], [9000, 0], [9000, 9000], [0, 9000]]`,
+    `"points": [[0, 0], [9000, 0], [9000, 1], [0, 1]], "rotations": [20]`,
+  )
+  with_tool(() => {
+    write_file(
+      "design.json",
+      """
+        \{"tile": \{"width": 10, "height": 10, "repeat": "straight"}, "clearance": 1, "motifs": [
+          \{"name": "giant", "quantity": 1, {giant}},
+          \{"name": "dot", "quantity": 2, "points": [[0, 0], [1, 0], [1, 1], [0, 1]]}
+        ]}
+        """,
+    )
+    run = run_command("design.json out")
+    expect run.exit_code == 0 and run.stdout.starts_with("""
+      Motif  Requested  Placed  Unplaced
+      giant          1       0         1
+      dot            2       2         0
+
+      """)
+  })
+}
