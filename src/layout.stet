@@ -74,6 +74,10 @@ pub fn Layout.new(take design: Design) -> Layout {
 
 fn is_clear(design: Design, a: Placement, b: Placement, is_itself: Bool) -> Bool {
   proved require is_allowed(design, a) and is_allowed(design, b)
+
+  // A motif that dwarfs the tile would meet millions of repeats, so it's never tried on another.
+  proved require is_itself
+    or (clears_repeats(design, a, a, true) and clears_repeats(design, b, b, true))
   claim result == clears_repeats(design, a, b, is_itself)
 
   ours = a.outline(design)

@@ -30,6 +30,23 @@ test "a motif that would crowd millions of its repeats is refused at once" {
   expect not layout.place(0, 0, origin)
 }
 
+// Each has more area than the tile. Only the time limit can tell a slow refusal from a quick one.
+test "any slab or stem that dwarfs the tile is refused at once, however often it's tried" (
+  seed: u32,
+) {
+  var rng = random.new(seed), design = squares(each(:straight, :half_drop), 1)
+  design.tile = Tile { ..design.tile, width: rng.between(12_000, 20_000), height: 12_000 }
+  (x, y) = (rng.between(1_000_000, 10_000_000), each(500, 10_000_000))
+  giant = Outline([Point(-x, -y), Point(x, -y), Point(x, y), Point(-x, y)])
+  design.motifs.push(samples.motif_of("giant", 1, giant, [360.0 * rng.float()]))
+  var layout = Layout(design)
+  expect layout.place(0, 0, origin)
+  for x_mm in 0..5000 {
+    expect not layout.place(1, 0, at_mm(x_mm, 0))
+    _ = layout.obstacle(1, 0, at_mm(x_mm, 0))
+  }
+}
+
 test "no more are placed than were asked for" {
   var layout = samples.squares_at(:straight, [(10, 10)])
   expect not layout.place(0, 0, at_mm(50, 50))
