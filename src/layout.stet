@@ -1,7 +1,7 @@
 // Where the motifs are. Only this module can change a Layout, so its claims hold whatever the
 // scatter and the repairs propose.
 import ./design { Design }
-import ./geometry { Outline, Point, origin }
+import ./geometry { Bounds, Outline, Point, origin }
 import ./plane { Vector, keep_clear }
 
 // One copy of a motif. Its center is in the tile, though its outline may run over the edges.
@@ -16,7 +16,10 @@ pub type Layout {
   pub readonly design: Design,
   pub readonly placed: List<Placement>,
   pub readonly unplaced: List<Size>,  // There's a count for each motif.
+  fitting: List<List<Bool>>,  // This says which poses of each motif clear their own repeats.
 }
+  claim @fitting.size == @design.motifs.size
+  claim every motif, row in @fitting { says_which_fit(row, @design, motif) }
   claim @unplaced.size == @design.motifs.size
   // Placed plus unplaced motifs equal the quantities requested.
   claim every index, motif in @design.motifs {
@@ -65,11 +68,56 @@ spec fn step_to_repeat(
   }
 }
 
+spec fn says_which_fit(row: [Bool], design: Design, motif: Size) -> Bool {
+  motif < design.motifs.size
+    and row.size == design.motifs[motif].poses.size
+    and every pose, fits in row {
+      placement = Placement { motif, pose, at: origin }
+      fits == clears_repeats(design, placement, placement, true)
+    }
+}
+
 // Starts with every motif unplaced.
 pub fn Layout.new(take design: Design) -> Layout {
   claim identical(result.design, old design) and result.placed.is_empty()
 
-  Layout { unplaced: design.motifs.map(motif => motif.quantity), placed: [], design }
+  fitting = List.filled_by(design.motifs.size, motif => fitting_poses(design, motif))
+  Layout { unplaced: design.motifs.map(motif => motif.quantity), placed: [], fitting, design }
+}
+
+fn fitting_poses(design: Design, motif: Size) -> List<Bool> {
+  proved require motif < design.motifs.size
+  claim says_which_fit(result, design, motif)
+
+  List.filled_by(design.motifs[motif].poses.size, pose => {
+    placement = Placement { motif, pose, at: origin }
+    not crowds_near_repeat(design, placement)
+      and is_clear(design, placement, placement, is_itself: true)
+  })
+}
+
+// This turns away a motif that dwarfs the tile, before its millions of repeats are listed. It looks
+// twice as far each time, since a slanted stem may miss its nearest repeats.
+fn crowds_near_repeat(design: Design, placement: Placement) -> Bool {
+  proved require is_allowed(design, placement)
+  claim if result { not clears_repeats(design, placement, placement, true) }
+
+  outline = placement.outline(design)
+  reach = outline.bounds.grown(design.clearance)
+  for halvings in reverse 0..16 {  // These bring any design's reach to about a millimeter.
+    near = Bounds {
+      left: reach.left >> halvings,
+      top: reach.top >> halvings,
+      right: reach.right >> halvings,
+      bottom: reach.bottom >> halvings,
+    }
+
+    for shift in design.tile.shifts_to_meet(Bounds.around([origin]), near) {
+      if shift != origin and not outline.clears(outline, shift, design.clearance) { return true }
+    }
+  }
+
+  false
 }
 
 fn is_clear(design: Design, a: Placement, b: Placement, is_itself: Bool) -> Bool {
@@ -116,20 +164,22 @@ fn Layout.has_room(self, placement: Placement) -> Bool {
   proved require is_allowed(@design, placement)
   claim result == @keeps_clear_of(placement)
 
-  prove if clears_repeats(@design, placement, placement, true) {
-    clears_repeat(@design, placement, placement, 1, 0)
-      and clears_repeat(@design, placement, placement, 0, 1)
-  }
-
-  @placed.all(other => is_clear(@design, placement, other, is_itself: false))
-    and clears_next_repeats(@design, placement.outline(@design))
-    and is_clear(@design, placement, placement, is_itself: true)
+  @fits_tile(placement)
+    and @placed.all(other => is_clear(@design, placement, other, is_itself: false))
 }
 
-// This turns away a motif that dwarfs the tile, before its millions of repeats are listed.
-fn clears_next_repeats(design: Design, outline: Outline) -> Bool {
-  outline.clears(outline, design.tile.shift(1, 0), design.clearance)
-    and outline.clears(outline, design.tile.shift(0, 1), design.clearance)
+// Whether a placement is clear of its own repeats, which doesn't depend on where it is.
+fn Layout.fits_tile(self, placement: Placement) -> Bool {
+  proved require is_allowed(@design, placement)
+  claim result == clears_repeats(@design, placement, placement, true)
+
+  spec centered = Placement { ..placement, at: origin }
+  prove every column: Int, row: Int {
+    clears_repeat(@design, placement, placement, column, row)
+      == clears_repeat(@design, centered, centered, column, row)
+  }
+
+  @fitting[placement.motif][placement.pose]
 }
 
 // Places one of a motif's unplaced copies. Returns false if there's none left, or no room there.
@@ -159,10 +209,12 @@ pub fn Layout.lift(edit self, index: Size) -> Placement {
   lifted
 }
 
-// Returns the index of a placed motif that leaves no room for a new one here.
+// Returns the index of a placed motif that leaves no room for a new one here. A pose that's too
+// large for the tile has none, since lifting others can't help it.
 pub fn Layout.obstacle(self, motif: Size, pose: Size, at: Point) -> Int? {
   require motif < @design.motifs.size, pose < @design.motifs[motif].poses.size
 
   placement = Placement { motif, pose, at: @design.tile.wrap(at) }
+  if not @fits_tile(placement) { return none }
   @placed.find_where(other => not is_clear(@design, placement, other, is_itself: false))
 }
