@@ -129,3 +129,15 @@ test "large twins have to be farther apart than small ones, and count for more" 
   expect small.clump_distance() == 580 and large.clump_distance() == 900
   expect small.weighted(100) == 58 and large.weighted(100) == 500
 }
+
+test "two roses that are as far apart as a half-drop allows aren't a clump" {
+  var design = samples.squares(:half_drop, 2)
+  pin = geometry.Outline([at_mm(0, 0), at_mm(1, 0), at_mm(0, 1)])
+  design.motifs.push(samples.motif_of("pin", 9, pin))
+  var layout = Layout(design)
+
+  // The second is 62.5 mm from three repeats of the first, so any move brings it nearer to one.
+  expect layout.place(0, 0, at_mm(0, 0)) and layout.place(0, 0, geometry.Point(37_500, 50_000))
+  for index in 0..9 { expect layout.place(1, 0, at_mm(10 * index, 25)) }
+  expect not described(layout).has("clump [0, 1]")
+}
