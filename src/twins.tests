@@ -1,8 +1,10 @@
-import random
+import random { Rng }
+import ./geometry { Point }
 import ./model
 import ./samples { at_mm, squares_at }
 import ./scatter
 import ./survey { Survey }
+import ./tile { Tile }
 
 fn flaws_in(layout: Layout) -> List<Flaw> {
   find(layout, Gauge.of(layout), direction.all(layout.design.tile))
@@ -137,7 +139,52 @@ test "two roses that are as far apart as a half-drop allows aren't a clump" {
   var layout = Layout(design)
 
   // The second is 62.5 mm from three repeats of the first, so any move brings it nearer to one.
-  expect layout.place(0, 0, at_mm(0, 0)) and layout.place(0, 0, geometry.Point(37_500, 50_000))
+  expect layout.place(0, 0, at_mm(0, 0)) and layout.place(0, 0, Point(37_500, 50_000))
   for index in 0..9 { expect layout.place(1, 0, at_mm(10 * index, 25)) }
   expect not described(layout).has("clump [0, 1]")
+}
+
+fn distance_to_nearest(tile: Tile, spots: [Point], index: Int) -> F64 {
+  var least = F64.infinity()
+  for other, spot in spots {
+    if other != index {
+      least = min(least, tile.shortest_step(spots[index], spot).length())
+    }
+  }
+
+  least
+}
+
+// Shakes some spots apart, by ever smaller steps.
+fn any_even_spread(tile: Tile, count: Size, edit rng: Rng) -> List<Point> {
+  var spots = List.filled_by(count, _ => scatter.any_point(tile, edit rng))
+  for step in 0..100 * count {
+    (index, reach) = (step % count, tile.width * count / (count + step))
+    (spot, before) = (spots[index], distance_to_nearest(tile, spots, index))
+    spots[index] = spot.plus(Point(rng.between(-reach, reach), rng.between(-reach, reach)))
+    if distance_to_nearest(tile, spots, index) < before { spots[index] = spot }
+  }
+
+  spots
+}
+
+test "on a tile of any shape, even the largest twins can be spread so that they aren't a clump" {
+  var rng = random.new(1), design = samples.squares(each(:straight, :half_drop), each(2..=8))
+  width = rounded(100_000.0 * F64(2.0).pow(F64(each(-20..=20)) / 8.0))
+  design.tile = Tile { ..design.tile, width }
+  pin = geometry.Outline([Point(0, 0), Point(100, 0), Point(0, 100)])
+  design.motifs[0] = samples.motif_of("twin", design.motifs[0].quantity, pin)
+
+  for _ in 0..200 {
+    var layout = Layout(design)
+    for spot in any_even_spread(design.tile, design.motifs[0].quantity, edit rng) {
+      expect layout.place(0, 0, spot)
+    }
+
+    // By this gauge, the twins dwarf the average motif.
+    flaws = find(layout, Gauge { ..Gauge.of(layout), motif_radius: 1.0 }, directions: [])
+    if flaws.is_empty() { return }
+  }
+
+  panic("every spread is a clump")
 }
