@@ -43,7 +43,11 @@ fn families(layout: Layout, gauge: Gauge) -> List<Family> {
 }
 
 // The eye follows the largest motifs, so they have to be spread more evenly than the fillers.
-fn Family.clump_distance(self) -> Int { rounded(min(0.5 + 0.2 * @prominence, 0.9) * @spacing) }
+fn Family.clump_distance(self) -> Int {
+  // On some tiles, two or three twins can't get more than 0.87 spacings apart.
+  most = if @members.size <= 3 { 0.85 } else { 0.9 }
+  rounded(min(0.5 + 0.2 * @prominence, most) * @spacing)
+}
 
 fn Family.stripe_width(self) -> Int { rounded(0.33 * @spacing) }
 

@@ -126,7 +126,7 @@ test "close twins score more if they're closer, or have the same rotation" {
 }
 
 test "large twins have to be farther apart than small ones, and count for more" {
-  small = Family { motif: 0, members: [], spacing: 1000.0, prominence: 0.4 }
+  small = Family { motif: 0, members: [0, 1, 2, 3], spacing: 1000.0, prominence: 0.4 }
   large = Family { ..small, prominence: 3.0 }
   expect small.clump_distance() == 580 and large.clump_distance() == 900
   expect small.weighted(100) == 58 and large.weighted(100) == 500
