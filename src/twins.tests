@@ -188,3 +188,17 @@ test "on a tile of any shape, even the largest twins can be spread so that they 
 
   panic("every spread is a clump")
 }
+
+// The score of two close squares, which have one of these rotations each.
+fn clump_score(first: F64, second: F64) -> Int {
+  var design = samples.squares(:straight, 2)
+  design.motifs[0] =
+    samples.motif_of("square", 2, design.motifs[0].poses[0].outline, [first, second])
+  var layout = Layout(design)
+  expect layout.place(0, 0, at_mm(10, 10)) and layout.place(0, 1, at_mm(30, 10))
+  flaws_in(layout).filter(found => found.kind is :clump(_, _)).sum(found => found.severity)
+}
+
+test "-180° and 180° are the same rotation" {
+  expect clump_score(-180.0, 180.0) > clump_score(0.0, 180.0)
+}
