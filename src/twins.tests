@@ -202,3 +202,14 @@ fn clump_score(first: F64, second: F64) -> Int {
 test "-180° and 180° are the same rotation" {
   expect clump_score(-180.0, 180.0) > clump_score(0.0, 180.0)
 }
+
+type Tenths = Int where -3600 <= it <= 3600
+
+test "close twins score more just when they face the same way, however that's written" (
+  tenths: Tenths,
+) {
+  apart = each(-7200, -3600, -3599, -1800, -1, 0, 1, 900, 3600, 3601, 7200)
+  other = Tenths.of(tenths + apart) else return
+  is_worse = clump_score(F64(tenths) / 10.0, F64(other) / 10.0) > clump_score(0.0, 90.0)
+  expect is_worse == (apart % 3600 == 0)
+}
