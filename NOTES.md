@@ -39,7 +39,8 @@
 - The report lists the ten worst flaws, worst first. Their slopes are read from left to right.
 - Twins are a clump if their centers are closer than a share of their own spacing. That's a half for
   the smallest motifs and up to 0.9 for the largest, or 0.85 if there are only two or three.
-- Flaws among large twins score more, and so do close twins that have the same rotation.
+- Flaws among large twins score more, and so do close twins that have the same rotation. Rotations
+  that are whole turns apart, such as -180 and 180, are the same.
 - A copy isn't the twin of its own repeats, since no move could part them.
 - The same design and options give the same pictures. They replace any that are in the folder.
 - A design with an unknown field, or two motifs of one name, is refused.

@@ -13,6 +13,12 @@ fn is_color(text: Str) -> Bool {
 // A motif at one of its allowed rotations, with its center at the origin.
 pub data Pose { degrees: F64, outline: Outline }
 
+// Rotations that are whole turns apart are the same, though their decimals may round differently.
+pub fn Pose.faces_like(self, other: Pose) -> Bool {
+  turns = (@degrees - other.degrees) / 360.0
+  (turns - turns.round()).abs() < 1e-12
+}
+
 // In square micrometers. The limits for flaws divide by it.
 pub type Area = F64 where it > 0.0
 

@@ -61,6 +61,7 @@ type Link { first: Size, second: Size, edge: Edge, severity: Severity }
 
 fn close_pairs(layout: Layout, family: Family) -> List<Link> {
   tile = layout.design.tile
+  poses = layout.design.motifs[family.motif].poses
   limit = family.clump_distance()
 
   // Each twin looks to its right, and on around the seam, until the others are out of reach.
@@ -80,7 +81,12 @@ fn close_pairs(layout: Layout, family: Family) -> List<Link> {
       if shortfall <= 0 { continue }
 
       // Twins that face the same way stand out more.
-      full = if a.pose == b.pose { link_severity * 3 / 2 } else { link_severity }
+      full = if poses[a.pose].faces_like(poses[b.pose]) {
+        link_severity * 3 / 2
+      } else {
+        link_severity
+      }
+
       edge = Edge { from: a.at, to: a.at.plus(step) }
       links.push(Link {
         first,

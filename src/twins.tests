@@ -115,7 +115,7 @@ test "the stripes hold just the twins that crowd into a band, by a plain count" 
 
 test "close twins score more if they're closer, or have the same rotation" {
   var design = samples.squares(:straight, 2)
-  design.motifs[0].poses.push(design.motifs[0].poses[0])
+  design.motifs[0] = samples.motif_of("square", 2, design.motifs[0].poses[0].outline, [0.0, 90.0])
   scores = [(1, 40), (1, 30), (0, 30)].map(((pose, x)) => {
     var layout = Layout(design)
     expect layout.place(0, 0, at_mm(10, 10)) and layout.place(0, pose, at_mm(x, 10))
