@@ -1,5 +1,5 @@
 // These tests run the real main on a simulated machine.
-import server/scenarios { CommandResult, read_file, run_command, write_file }
+import server/scenarios { CommandResult, main_host, read_file, run_command, write_file }
 
 // The slab is larger than the tile, so it can't be placed.
 const sample = """
@@ -181,5 +181,17 @@ test "a motif that dwarfs the tile is left unplaced, without a long search" with
       dot            2       2         0
 
       """)
+  })
+}
+
+test "a disk that fills up doesn't leave a new tile beside the old preview" with scenarios {
+  with_tool(() => {
+    expect run_command("design.json out --tries 0").exit_code == 0
+    (old_tile, old_preview) = (saved("out/tile.svg"), saved("out/preview.svg"))
+
+    // There's room for a tile, but not for this preview.
+    main_host().edit_disk(disk => { disk.free_bytes = 10_000 })
+    expect run_command("design.json out --tries 0 --seed 2 --repeats 30").exit_code == 3
+    expect saved("out/tile.svg") == old_tile or saved("out/preview.svg") != old_preview
   })
 }
