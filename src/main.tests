@@ -1,5 +1,7 @@
 // These tests run the real main on a simulated machine.
-import server/scenarios { CommandResult, main_host, read_file, run_command, write_file }
+import server/scenarios {
+  CommandResult, check_concurrent, main_host, read_file, run_command, write_file,
+}
 
 // The slab is larger than the tile, so it can't be placed.
 const sample = """
@@ -193,5 +195,29 @@ test "a disk that fills up doesn't leave a new tile beside the old preview" with
     main_host().edit_disk(disk => { disk.free_bytes = 10_000 })
     expect run_command("design.json out --tries 0 --seed 2 --repeats 30").exit_code == 3
     expect saved("out/tile.svg") == old_tile or saved("out/preview.svg") != old_preview
+  })
+}
+
+fn pictures_in(folder: Str) -> (Text, Text) {
+  (saved("{folder}/tile.svg"), saved("{folder}/preview.svg"))
+}
+
+test "whatever fails, a preview that shows any motif is of the tile beside it" with scenarios {
+  with_tool(() => {
+    for rest in ["old --seed 1", "out --seed 1", "new --seed 2"] {
+      expect run_command("design.json {rest} --tries 0").exit_code == 0
+    }
+
+    run = simulate(() => run_command("design.json out --seed 2 --tries 0"))
+    (before, after, left) = (pictures_in("old"), pictures_in("new"), pictures_in("out"))
+    expect left.0 == before.0 or left.0 == after.0
+    expect left == before or left == after or not left.1.contains("<polygon")
+    expect left == after or run.exit_code != 0
+  })
+}
+
+test "two runs into one folder leave the pictures of one of them" with scenarios {
+  with_tool(() => {
+    check_concurrent("design.json out --seed 1 --tries 0", "design.json out --seed 2 --tries 0")
   })
 }
