@@ -19,6 +19,7 @@
 6. A hole or a lane that's marked on the preview is really empty.
 7. The ordinary gaps of an even print aren't flaws, whatever its mix of sizes.
 8. A hole or a lane that's over its limit by the margin in README.md is always found.
+9. The preview in a folder never shows any tile but the one beside it.
 
 ## Other rules
 - Lengths are rounded to a micrometer, and the tile's sides to two. A side is at least 1 mm.
@@ -43,4 +44,6 @@
   that are whole turns apart, such as -180 and 180, are the same.
 - A copy isn't the twin of its own repeats, since no move could part them.
 - The same design and options give the same pictures. They replace any that are in the folder.
+- A run that stops while it's saving may leave a notice in place of the preview, beside the old tile
+  or the new one. Runs into one folder take turns to save.
 - A design with an unknown field, or two motifs of one name, is refused.

@@ -57,26 +57,31 @@ fn run(options: Options) {
   start = Survey.of(scatter.toss(wanted, edit rng))
   outcome = repair.improve(start, options.tries, edit rng)
   {
-    save(options, [
-      ("tile.svg", drawing.tile(outcome.survey.layout)),
-      ("preview.svg", preview.draw(outcome.survey, options.repeats)),
-    ])
+    save(
+      options,
+      drawing.tile(outcome.survey.layout),
+      preview.draw(outcome.survey, options.repeats),
+    )
     io.write_stdout(report.summary(start, outcome))
   } catch io.Error(e) {
     fail Failure.write_failed("{e}")
   }
 }
 
-fn save(options: Options, pictures: [(Str, Html)]) {
+fn save(options: Options, tile_svg: Html, preview_svg: Html) {
   folder = options.folder.path()
   io.make_folders(folder)
-  for (name, _) in pictures {
+  for name in ["tile.svg", "preview.svg"] {
     if io.is_same_file("{folder}/{name}", options.design.path()) {
       fail Failure.bad_input("{name} would overwrite the design")
     }
   }
 
-  for (name, picture) in pictures { io.save("{folder}/{name}", picture.text()) }
+  // A preview mustn't be left beside another run's tile, wherever this one stops.
+  _lock = io.lock("{folder}/")
+  io.save("{folder}/preview.svg", preview.unfinished().text())
+  io.save("{folder}/tile.svg", tile_svg.text())
+  io.save("{folder}/preview.svg", preview_svg.text())
 }
 
 fn main() -> u8 {

@@ -63,6 +63,16 @@ pub fn draw(survey: Survey, repeats: Int) -> Html {
     """
 }
 
+// This stands in for the preview while the tile is being replaced.
+pub fn unfinished() -> Html {
+  """
+    <svg xmlns='http://www.w3.org/2000/svg' width='{page_width}' height='{legend_height}'>
+    <text x='{margin}' y='44' font-family='sans-serif' font-size='26'>The last run didn't finish saving, so there's no preview. Run it again.</text>
+    </svg>
+
+    """
+}
+
 // Outlines the tile that's `index` tiles across and down.
 fn frame(tile: Tile, index: Int, pixel: Int) -> Html {
   (x, y) = (index * tile.width, index * tile.height + index % 2 * tile.drop())
