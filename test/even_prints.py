@@ -4,6 +4,8 @@ import json
 import os
 import random
 import subprocess
+import tempfile
+from concurrent.futures import ThreadPoolExecutor
 from pathlib import Path
 
 DESIGNS = Path(__file__).resolve().parent.parent / "designs"
@@ -22,20 +24,36 @@ def design(side, repeat, *motifs):
 
 def count_gaps(wanted, seed, *options):
     """Returns (holes, lanes) as tossed, and (holes, lanes) as repaired."""
-    Path("design.json").write_text(json.dumps(wanted))
-    command = [os.environ["PROGRAM"], "design.json", "out", "--seed", str(seed), *options]
+    with tempfile.TemporaryDirectory(dir=".") as folder:
+        source = Path(folder, "design.json")
+        source.write_text(json.dumps(wanted))
+        command = [os.environ["PROGRAM"], source, Path(folder, "out"), "--seed", str(seed)]
+        report = subprocess.check_output([*command, *options]).decode()
     holes, lanes = (
         [int(word) for word in line.split()[-2:]]
-        for line in subprocess.check_output(command).decode().splitlines()
+        for line in report.splitlines()
         if line.startswith(("Holes", "Empty lanes"))
     )
     return zip(holes, lanes)
 
 
+def check_ground(wanted, seed, most_left):
+    tossed, repaired = count_gaps(wanted, seed)
+    assert min(tossed) > 0 and max(repaired) <= most_left, (tossed, repaired, seed, wanted)
+
+
+def check_mix(wanted, seed):
+    _, repaired = count_gaps(wanted, seed)
+    total = sum(each["quantity"] for each in wanted["motifs"])
+    assert max(repaired) <= total / 8, (repaired, seed, wanted)
+
+
+pool = ThreadPoolExecutor(os.cpu_count())
+checks = []
+
+
 def check(wanted, most_left):
-    for seed in 1, 2, 3:
-        tossed, repaired = count_gaps(wanted, seed)
-        assert min(tossed) > 0 and max(repaired) <= most_left, (tossed, repaired, seed, wanted)
+    checks.extend(pool.submit(check_ground, wanted, seed, most_left) for seed in (1, 2, 3))
 
 
 check(design(150, "half-drop", motif("rose", 1, OCTAGON, 80), motif("dot", 50, SQUARE, 3)), 10)
@@ -58,5 +76,7 @@ for seed in range(16):
         motif("dot", rng.randint(10, 60), SQUARE, rng.uniform(0.5, 4)),
     ]
     wanted = design(150, rng.choice(["straight", "half-drop"]), *motifs)
-    _, repaired = count_gaps(wanted, seed)
-    assert max(repaired) <= sum(each["quantity"] for each in motifs) / 8, (repaired, seed, wanted)
+    checks.append(pool.submit(check_mix, wanted, seed))
+
+for each in checks:
+    each.result()
