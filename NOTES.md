@@ -6,8 +6,15 @@
   stripes, however evenly they fill those. Should they be excused?
 - A gap that's only just over its limit may get no mark, and a repair can lower the score by sliding
   it off the measuring grid. A 10 mm square on a 12 mm tile leaves 2 mm lanes, which most seeds miss
-  though the limit is 1.8 mm. README.md gives the margins. Are they small enough? A finer grid would
-  be slower, and would change the print that each seed gives.
+  though the limit is 1.8 mm. The meadow ends with "No flaws remain", and has a 35.5 mm hole where
+  the limit is 31.7 mm. README.md gives the margins. Are they small enough? A finer grid would be
+  slower, and would change the print that each seed gives.
+- On a long, narrow tile, all ten slants lie near its long side. On a 1400 × 100 mm border they're
+  within 20° of it, so a diagonal lane 130 mm long gets no mark where the limit is 95 mm. Should
+  such tiles be searched at more angles? Each one would slow the repairs.
+- The toss never moves a motif to make room, and repairs only seek a lower score. So of four 92 mm
+  roses on a 200 mm half-drop tile with a clearance of 1.5 mm, one may stay unplaced, though all
+  would fit in a grid. Should it search harder for a packing?
 
 ## Rules that must always hold
 1. Motifs keep their clearance across every seam, from each other and from their own repeats.
