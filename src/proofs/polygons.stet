@@ -42,7 +42,6 @@ proof fn far_frames_part_stops(
   if whole <= 0 or not (0 <= stops.first <= whole) or not (0 <= stops.second <= whole) { return }
   stays_in_frame(a, ours, stops.first, whole)
   stays_in_frame(b, theirs, stops.second, whole)
-  product_sign(ours.left - theirs.right - gap, whole)
   long_on_one_axis(b.at(stops.second, whole).minus(a.at(stops.first, whole)), gap * whole)
 }
 
@@ -155,6 +154,7 @@ pub proof fn first_corners_decide(a: [Vector], b: [Vector], gap: Int) {
   if edges_keep_clear(a, b, gap) {
     // Each outline is a path that never meets the other, so all its corners are on one side of it.
     prove every j in 0..b.size { is_inside(a, b[j]) == is_inside(a, b[0]) } by {
+      // This mirrors the step below.
       corner_follows_first(a, b, gap, j)
     }
 

@@ -106,7 +106,7 @@ proof fn far_once_past_start(a: Segment, b: Segment, gap: Int, part: Int, whole:
   far_from_all(b, a.from, gap, lead, run)
   spec step = b.at(lead, run).minus(a.from.times(run))
   spec height = blend(a.side(b.from), a.side(b.to), lead, run)
-  prove u.dot(step) == 0
+  prove u.dot(step) == 0  // The step is at right angles to `a`.
   square_on(u, step, height, gap * gap * run * run)
   later_is_higher(a.side(b.from), a.side(b.to), lead, run, part, whole, gap * gap * a.squared())
 }
