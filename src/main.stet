@@ -6,14 +6,15 @@ import random
 import system
 import ./design { InvalidDesign }
 import ./drawing
+import ./layout_file
 import ./preview
 import ./repair
 import ./report
 import ./scatter
 import ./survey { Survey }
 
-// Scatters the motifs in DESIGN over a seamless fabric tile, and writes tile.svg and preview.svg
-// in FOLDER.
+// Scatters the motifs in DESIGN over a seamless fabric tile, and writes tile.svg, preview.svg and
+// layout.json in FOLDER.
 data Options {
   design: cli.File,
   folder: cli.File,
@@ -30,12 +31,17 @@ Options is cli.Cli { design as "DESIGN", folder as "FOLDER" }
 type Failure = bad_input(Text) | write_failed(Text)
 
 fn run(options: Options) {
-  // Both pictures and the report show the repaired layout, of the design that was read.
+  // Both pictures, the saved layout and the report show the repaired layout, of the design that was
+  // read.
   claim before drawing.tile(layout) {
     last repair.improve returned outcome
       and identical(layout, outcome.survey.layout)
       and last design.parse returned wanted
       and identical(layout.design, wanted)
+  }
+
+  claim before layout_file.text(layout) {
+    last repair.improve returned outcome and identical(layout, outcome.survey.layout)
   }
 
   claim before preview.draw(shown, repeats) {
@@ -60,6 +66,7 @@ fn run(options: Options) {
     save(
       options,
       drawing.tile(outcome.survey.layout),
+      layout_file.text(outcome.survey.layout),
       preview.draw(outcome.survey, options.repeats),
     )
     io.write_stdout(report.summary(start, outcome))
@@ -68,19 +75,20 @@ fn run(options: Options) {
   }
 }
 
-fn save(options: Options, tile_svg: Html, preview_svg: Html) {
+fn save(options: Options, tile_svg: Html, layout_json: Str, preview_svg: Html) {
   folder = options.folder.path()
   io.make_folders(folder)
-  for name in ["tile.svg", "preview.svg"] {
+  for name in ["tile.svg", "layout.json", "preview.svg"] {
     if io.is_same_file("{folder}/{name}", options.design.path()) {
       fail Failure.bad_input("{name} would overwrite the design")
     }
   }
 
-  // A preview mustn't be left beside another run's tile, wherever this one stops.
+  // A preview mustn't be left beside another run's tile or layout, wherever this one stops.
   _lock = io.lock("{folder}/")
   io.save("{folder}/preview.svg", preview.unfinished().text())
   io.save("{folder}/tile.svg", tile_svg.text())
+  io.save("{folder}/layout.json", layout_json)
   io.save("{folder}/preview.svg", preview_svg.text())
 }
 

@@ -17,6 +17,18 @@ fn with_tool(scene: fn()) {
 
 fn saved(path: Str) -> Text { read_file(path) else panic("{path} wasn't written") }
 
+const outputs: List<Text> = ["tile.svg", "layout.json", "preview.svg"]
+
+data Files { tile: Text, layout: Text, preview: Text }
+
+fn files_in(folder: Str) -> Files {
+  Files {
+    tile: saved("{folder}/tile.svg"),
+    layout: saved("{folder}/layout.json"),
+    preview: saved("{folder}/preview.svg"),
+  }
+}
+
 test "it writes the tile, and accounts for every motif" with scenarios {
   with_tool(() => {
     run = run_command("design.json out")
@@ -29,6 +41,7 @@ test "it writes the tile, and accounts for every motif" with scenarios {
       """)
     expect saved("out/tile.svg").count("data-motif") == 12
     expect saved("out/preview.svg").count("<polygon") == 12
+    expect saved("out/layout.json").count(`"motif": "dart"`) == 12
   })
 }
 
@@ -119,9 +132,9 @@ test "the seed decides the toss" with scenarios {
     expect saved("a/preview.svg") == saved("b/preview.svg")
     expect saved("a/tile.svg") != saved("c/tile.svg")
 
-    // A run replaces the pictures that are in its folder.
+    // A run replaces the files that are in its folder.
     expect run_command("design.json a --seed 6 --tries 200").exit_code == 0
-    for name in ["tile.svg", "preview.svg"] { expect saved("a/{name}") == saved("c/{name}") }
+    expect files_in("a") == files_in("c")
   })
 }
 
@@ -138,11 +151,13 @@ test "bad input exits with 2, and a failed write with 3" with scenarios {
 }
 
 test "the design is never overwritten" with scenarios {
+  name = each(outputs)
   with_tool(() => {
-    write_file("tile.svg", sample)
-    expect run_command("tile.svg .")
-      == CommandResult { exit_code: 2, stderr: "toss: tile.svg would overwrite the design\n" }
-    expect saved("tile.svg") == sample
+    write_file(name, sample)
+    expect run_command("{name} .")
+      == CommandResult { exit_code: 2, stderr: "toss: {name} would overwrite the design\n" }
+    expect saved(name) == sample
+    expect outputs.all(other => other == name or read_file(other) is none)
   })
 }
 
@@ -198,25 +213,23 @@ test "a disk that fills up doesn't leave a new tile beside the old preview" with
   })
 }
 
-fn pictures_in(folder: Str) -> (Text, Text) {
-  (saved("{folder}/tile.svg"), saved("{folder}/preview.svg"))
-}
-
-test "whatever fails, a preview that shows any motif is of the tile beside it" with scenarios {
+test "whatever fails, a preview that shows any motif is of the tile and layout beside it"
+    with scenarios {
   with_tool(() => {
     for rest in ["old --seed 1", "out --seed 1", "new --seed 2"] {
       expect run_command("design.json {rest} --tries 0").exit_code == 0
     }
 
     run = simulate(() => run_command("design.json out --seed 2 --tries 0"))
-    (before, after, left) = (pictures_in("old"), pictures_in("new"), pictures_in("out"))
-    expect left.0 == before.0 or left.0 == after.0
-    expect left == before or left == after or not left.1.contains("<polygon")
+    (before, after, left) = (files_in("old"), files_in("new"), files_in("out"))
+    expect left.tile == before.tile or left.tile == after.tile
+    expect left.layout == before.layout or left.layout == after.layout
+    expect left == before or left == after or not left.preview.contains("<polygon")
     expect left == after or run.exit_code != 0
   })
 }
 
-test "two runs into one folder leave the pictures of one of them" with scenarios {
+test "two runs into one folder leave the files of one of them" with scenarios {
   with_tool(() => {
     check_concurrent("design.json out --seed 1 --tries 0", "design.json out --seed 2 --tries 0")
   })

@@ -7,6 +7,7 @@ for design in "$(dirname "$0")"/../designs/*.json; do
   grep -q Unplaced report
   test -s out/tile.svg
   test -s out/preview.svg
+  test -s out/layout.json
   rm -r out
 done
 
