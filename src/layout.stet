@@ -5,7 +5,7 @@ import ./geometry { Bounds, Outline, Point, origin }
 import ./plane { Vector, keep_clear }
 
 // One copy of a motif. Its center is in the tile, though its outline may run over the edges.
-pub data Placement { motif: Size, pose: Size, at: Point }
+pub data Placement { motif: Size, pose: Size, at: Point, is_pinned: Bool = false }
 
 // The outline is around the origin, and not yet moved to `at`.
 pub fn Placement.outline(self, design: Design) -> read Outline {
@@ -173,7 +173,7 @@ fn Layout.fits_tile(self, placement: Placement) -> Bool {
   proved require is_allowed(@design, placement)
   claim result == clears_repeats(@design, placement, placement, true)
 
-  spec centered = Placement { ..placement, at: origin }
+  spec centered = Placement { motif: placement.motif, pose: placement.pose, at: origin }
   prove every column: Int, row: Int {
     clears_repeat(@design, placement, placement, column, row)
       == clears_repeat(@design, centered, centered, column, row)
@@ -183,25 +183,31 @@ fn Layout.fits_tile(self, placement: Placement) -> Bool {
 }
 
 // Places one of a motif's unplaced copies. Returns false if there's none left, or no room there.
-pub fn Layout.place(edit self, motif: Size, pose: Size, at: Point) -> Bool {
+pub fn Layout.place(
+  edit self,
+  motif: Size,
+  pose: Size,
+  at: Point,
+  is_pinned: Bool = false,
+) -> Bool {
   require motif < @design.motifs.size, pose < @design.motifs[motif].poses.size
   claim identical(@design, old @design)
 
   // No spot that has room is refused, so a gap of exactly the clearance is enough.
-  spec wanted = Placement { motif, pose, at: (old @design).tile.wrap(at) }
+  spec wanted = Placement { motif, pose, at: (old @design).tile.wrap(at), is_pinned }
   claim result == ((old @unplaced)[motif] > 0 and (old self).keeps_clear_of(wanted))
   claim if result { @placed == old @placed + [wanted] } else { identical(self, old self) }
 
-  placement = Placement { motif, pose, at: @design.tile.wrap(at) }
+  placement = Placement { motif, pose, at: @design.tile.wrap(at), is_pinned }
   if @unplaced[motif] == 0 or not @has_room(placement) { return false }
   @placed.push(placement)
   @unplaced[motif] -= 1
   true
 }
 
-// Takes a motif off the tile, and counts it as unplaced. The last placed motif takes its index.
+// Takes a loose copy off the tile, and counts it as unplaced. The last placed one takes its index.
 pub fn Layout.lift(edit self, index: Size) -> Placement {
-  require index < @placed.size
+  require index < @placed.size, not @placed[index].is_pinned
   claim identical(@design, old @design)
 
   lifted = @placed.swap_remove(index)

@@ -16,6 +16,6 @@ fn line(layout: Layout, placement: Placement) -> Text {
   (x, y) = (mm(placement.at.x), mm(placement.at.y))
   rotation = motif.poses[placement.pose].degrees
   """
-    \{"motif": {json.quote(motif.name)}, "x": {x}, "y": {y}, "rotation": {rotation}, "pinned": false}
+    \{"motif": {json.quote(motif.name)}, "x": {x}, "y": {y}, "rotation": {rotation}, "pinned": {placement.is_pinned}}
     """
 }

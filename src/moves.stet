@@ -9,7 +9,7 @@ import ./survey { Survey }
 const max_displaced = 3
 const settling_tries = 40
 
-// Returns the layout after one move, or none if the move found no room.
+// Returns the layout after one move, or none if the move found no room or nothing loose.
 pub fn propose(survey: Survey, edit rng: Rng) -> Layout? {
   claim if result is some(changed) { identical(changed.design, survey.layout.design) }
 
@@ -18,7 +18,7 @@ pub fn propose(survey: Survey, edit rng: Rng) -> Layout? {
     :hole(hole) => try fill_gap(survey, hole.center, edit rng)
     :lane(band) =>
       try fill_gap(survey, partway(band.from, band.to.minus(band.from), edit rng), edit rng)
-    :clump(twins, _) | :stripe(twins, _) => break_up(survey, twins, edit rng)
+    :clump(twins, _) | :stripe(twins, _) => try break_up(survey, twins, edit rng)
   }
 
   apply(survey.layout, move, survey.inspector.gauge.spacing, edit rng)
@@ -28,7 +28,7 @@ type Move { source: Source, to: Point }
 
 type Source = placed(index: Size) | unplaced(motif: Size)
 
-// Sends for an unplaced motif or any placed one, or pulls a neighbor toward the gap.
+// Sends for an unplaced motif or any loose one, or pulls a loose neighbor toward the gap.
 fn fill_gap(survey: Survey, gap: Point, edit rng: Rng) -> Move? {
   layout = survey.layout
   spacing = survey.inspector.gauge.spacing
@@ -36,17 +36,19 @@ fn fill_gap(survey: Survey, gap: Point, edit rng: Rng) -> Move? {
     return Move { source: :unplaced(motif), to: near(gap, spacing / 4, edit rng) }
   }
 
-  if layout.placed.is_empty() { return none }
+  loose = loose_among(layout, List.filled_by(layout.placed.size, index => index))
+  if loose.is_empty() { return none }
   if rng.chance(0.3) {
     return Move {
-      source: :placed(rng.below(layout.placed.size)),
+      source: :placed(loose[rng.below(loose.size)]),
       to: near(gap, spacing / 4, edit rng),
     }
   }
 
   side = near(gap, spacing, edit rng)
-  neighbor =
-    try layout.placed.find_min_by(each => layout.design.tile.shortest_step(side, each.at).length())
+  neighbor = try loose.min_by(
+    index => layout.design.tile.shortest_step(side, layout.placed[index].at).length()
+  )
   from = layout.placed[neighbor].at
   Move {
     source: :placed(neighbor),
@@ -54,9 +56,11 @@ fn fill_gap(survey: Survey, gap: Point, edit rng: Rng) -> Move? {
   }
 }
 
-// Nudges one of the twins, or sends it anywhere.
-fn break_up(survey: Survey, twins: Twins, edit rng: Rng) -> Move {
-  offender = twins.members[rng.below(twins.members.size)]
+// Nudges one of the loose twins, or sends it anywhere.
+fn break_up(survey: Survey, twins: Twins, edit rng: Rng) -> Move? {
+  loose = loose_among(survey.layout, twins.members)
+  if loose.is_empty() { return none }
+  offender = loose[rng.below(loose.size)]
   to = if rng.chance(0.3) {
     scatter.any_point(survey.layout.design.tile, edit rng)
   } else {
@@ -67,7 +71,11 @@ fn break_up(survey: Survey, twins: Twins, edit rng: Rng) -> Move {
   Move { source: :placed(offender), to }
 }
 
-// Makes a move. Motifs that are in its way shuffle aside, or else take the spot that it left.
+fn loose_among(layout: Layout, indexes: [Size]) -> List<Size> {
+  indexes.filter(index => not layout.placed[index].is_pinned)
+}
+
+// Makes a move. Loose copies that are in its way shuffle aside, or else take the spot that it left.
 fn apply(take layout: Layout, move: Move, spacing: Int, edit rng: Rng) -> Layout? {
   claim if result is some(changed) { identical(changed.design, (old layout).design) }
 
@@ -79,7 +87,7 @@ fn apply(take layout: Layout, move: Move, spacing: Int, edit rng: Rng) -> Layout
   pose = if rng.chance(0.5) { mover.pose } else { any_pose(layout, mover.motif, edit rng) }
   var displaced = List<Placement>()
   while layout.obstacle(mover.motif, pose, move.to) is some(index) {
-    if displaced.size == max_displaced { return none }
+    if displaced.size == max_displaced or layout.placed[index].is_pinned { return none }
     displaced.push(layout.lift(index))
   }
 

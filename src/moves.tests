@@ -13,3 +13,11 @@ test "a move pushes up to three motifs aside, and no more" {
     expect layout.placed.filter(each => after.placed.has(each)) == [layout.placed[1]]
   }
 }
+
+test "a move never pushes a pinned copy aside" {
+  var rng = random.new(1)
+  pins = each(0, 1)
+  layout = samples.squares_at(:straight, [(44, 44), (10, 10)], pins)
+  moved = apply(layout, Move { source: :placed(1), to: at_mm(50, 50) }, 60_000, edit rng)
+  expect (moved is none) == (pins == 1)
+}

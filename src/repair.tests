@@ -41,3 +41,26 @@ test "repairs leave a sound layout, whose flaws are those of a fresh survey" (se
   fresh = Survey(outcome.survey.layout, start.inspector)
   expect fresh.flaws == outcome.survey.flaws and fresh.score <= start.score - outcome.kept
 }
+
+test "repairs never move, turn, add or drop a pin" (seed: u32) {
+  var rng = random.new(seed)
+  start = Survey.of(samples.any_pinned_layout(edit rng))
+  outcome = improve(start, 10, edit rng)
+  expect samples.pins(outcome.survey.layout) == samples.pins(start.layout)
+}
+
+test "a loose twin is moved out of a clump with a pinned one" {
+  var rng = random.new(1)
+  start = Survey.of(squares_at(each(Repeat.all), [(10, 10), (25, 10)], pins: 1))
+  end = improve(start, 200, edit rng).survey
+  expect start.count(:clumps) == 1 and end.count(:clumps) == 0
+  expect samples.pins(end.layout) == samples.pins(start.layout)
+}
+
+test "flaws among pins score as usual, and tries count though nothing can move" {
+  var rng = random.new(1)
+  centers: List<(Int, Int)> = [(10, 10), (25, 10)]
+  outcome = improve(Survey.of(squares_at(:straight, centers, pins: 2)), 50, edit rng)
+  expect outcome.tried == 50 and outcome.kept == 0
+  expect outcome.survey.flaws == Survey.of(squares_at(:straight, centers)).flaws
+}

@@ -4,7 +4,7 @@ import random { Rng }
 import vectors { vec2 }
 import ./design { Design, Motif, Pose }
 import ./geometry { Outline, Point, per_mm }
-import ./layout { Layout }
+import ./layout { Layout, Placement }
 import ./model { Spot }
 import ./tile { Repeat, Tile }
 
@@ -26,9 +26,13 @@ pub fn squares(repeat: Repeat, quantity: Size) -> Design {
   }
 }
 
-pub fn squares_at(repeat: Repeat, centers: [(Int, Int)]) -> Layout {
+// The first `pins` of them are pinned.
+pub fn squares_at(repeat: Repeat, centers: [(Int, Int)], pins: Size = 0) -> Layout {
   var layout = Layout(squares(repeat, centers.size))
-  for (x, y) in centers { expect layout.place(0, 0, at_mm(x, y)) }
+  for index, (x, y) in centers {
+    expect layout.place(0, 0, at_mm(x, y), is_pinned: index < pins)
+  }
+
   layout
 }
 
@@ -50,6 +54,21 @@ pub fn any_design(edit rng: Rng) -> Design {
 }
 
 pub fn any_layout(edit rng: Rng) -> Layout { strewn(any_design(edit rng), edit rng) }
+
+// The same, with about half of its copies pinned.
+pub fn any_pinned_layout(edit rng: Rng) -> Layout {
+  loose = any_layout(edit rng)
+  var layout = Layout(loose.design)
+  for each in loose.placed {
+    expect layout.place(each.motif, each.pose, each.at, rng.chance(0.5))
+  }
+
+  layout
+}
+
+pub fn pins(layout: Layout) -> Set<Placement> {
+  Set.of(layout.placed.filter(each => each.is_pinned))
+}
 
 // An E, with two deep hollows. It's 40 mm square, and its strokes are `stroke` thick.
 pub fn comb(stroke: Int) -> Outline {
