@@ -1,4 +1,4 @@
-// A length of the fabric with its flaws marked, as SVG. The fabric's unit is a millimeter.
+// A length of the fabric with its flaws and pins marked, as SVG. The fabric's unit is a millimeter.
 import markup
 import ./drawing
 import ./flaw { Band, Category, Flaw }
@@ -47,6 +47,7 @@ pub fn draw(survey: Survey, repeats: Int) -> Html {
   })
 
   marks = survey.flaws.map(each => mark(survey, each, pixel))
+  pins = survey.layout.placed.filter(each => each.is_pinned).map(each => pin(each.at, pixel))
 
   """
     <svg xmlns='http://www.w3.org/2000/svg' width='{page_width}' height='{page_height}' viewBox='0 0 {page_width} {page_height}'>
@@ -55,7 +56,7 @@ pub fn draw(survey: Survey, repeats: Int) -> Html {
     <svg x='{margin}' y='{legend_height}' width='{width}' height='{height}' viewBox='0 0 {mm(bolt.right)} {mm(bolt.bottom)}'>
     <rect width='{mm(bolt.right)}' height='{mm(bolt.bottom)}' fill='{design.background}'/>
     {layer(:motifs, motifs, design.tile, bolt)}
-    {layer(:flaws, marks, design.tile, bolt)}
+    {layer(:flaws, marks, design.tile, bolt)}{layer(:pins, pins, design.tile, bolt)}
     {frame(design.tile, (repeats - 1) / 2, pixel)}
     </svg>
     </svg>
@@ -82,7 +83,7 @@ fn frame(tile: Tile, index: Int, pixel: Int) -> Html {
     """
 }
 
-type Layer = motifs | flaws
+type Layer = motifs | flaws | pins
 
 fn layer(name: Layer, stamps: [Stamp], tile: Tile, bolt: Bounds) -> Html {
   if stamps.is_empty() { return "" }
@@ -118,6 +119,15 @@ fn mark(survey: Survey, found: Flaw, pixel: Int) -> Stamp {
 
     """
   Stamp { art, bounds: whole.bounds }
+}
+
+// It's black with a white rim, so that it shows on any color.
+fn pin(center: Point, pixel: Int) -> Stamp {
+  head = disc(center, 5 * pixel)
+  Stamp {
+    art: "<g class='pin' fill='#000' stroke='#fff' stroke-width='{mm(2 * pixel)}'>{head.art}</g>\n",
+    bounds: head.bounds.grown(pixel),
+  }
 }
 
 fn combined(stamps: [Stamp]) -> Stamp {
@@ -156,6 +166,16 @@ fn legend(survey: Survey) -> Html {
     keys.push("""
       <rect x='{x}' y='64' width='18' height='18' rx='4' fill='{ink(category)}'/>
       <text x='{x + 26}' y='80'>{category.title}: {survey.count(category)}</text>
+
+      """)
+  }
+
+  pins = survey.layout.placed.count(each => each.is_pinned)
+  if pins > 0 {
+    x = margin + 250 * keys.size
+    keys.push("""
+      <circle cx='{x + 9}' cy='73' r='5' fill='#000'/>
+      <text x='{x + 26}' y='80'>Pinned: {pins}</text>
 
       """)
   }

@@ -1,4 +1,5 @@
 import ./samples
+import ./tile { Repeat }
 
 test "every flaw is marked, and counted in the legend" {
   huddle = samples.grid().map(((x, y)) => (x * 3 / 5, y * 3 / 5))
@@ -60,4 +61,20 @@ test "the frame is around a tile near the middle" {
   expect draw(Survey.of(samples.squares_at(:half_drop, [])), repeats)
     .text()
     .contains("<rect {corner} width='100' height='100'\n")
+}
+
+test "a pinned copy's center is marked in every repeat, and a loose one's isn't" {
+  svg = draw(Survey.of(samples.squares_at(:half_drop, [(50, 70), (20, 20)], pins: 1)), 2).text()
+  [pin_mark] = svg.lines().filter(text => text.contains("class='pin'")) else panic("not one pin")
+  expect pin_mark.contains("<circle cx='50' cy='70' ") and svg.contains("Pinned: 1<")
+  expect svg.lines().filter_map(text => text.strip_prefix("<use href='#pins' "))
+    == ["x='0' y='0'/>", "x='0' y='100'/>", "x='100' y='-50'/>", "x='100' y='50'/>"]
+}
+
+test "pins don't show in the tile, and a preview without any doesn't mention them" {
+  repeat = each(Repeat.all)
+  (loose, pinned) =
+    (samples.squares_at(repeat, [(50, 70)]), samples.squares_at(repeat, [(50, 70)], pins: 1))
+  expect drawing.tile(pinned).text() == drawing.tile(loose).text()
+  expect not draw(Survey.of(loose), 2).text().lower_ascii().contains("pin")
 }
