@@ -38,10 +38,10 @@ pub data InvalidDesign { message: Text }
 // The file's lengths are in millimeters. Up to ten meters, their products fit in an Int.
 type Side = F64 where 1.0 <= it <= 10_000.0, "must be from 1 to 10000 mm"
 type Clearance = F64 where 0.0 <= it <= 10_000.0, "must be from 0 to 10000 mm"
-type Coordinate = F64 where -10_000.0 <= it <= 10_000.0, "must be from -10000 to 10000 mm"
-type Degrees = F64 where -360.0 <= it <= 360.0, "must be from -360 to 360 degrees"
+pub type Coordinate = F64 where -10_000.0 <= it <= 10_000.0, "must be from -10000 to 10000 mm"
+pub type Degrees = F64 where -360.0 <= it <= 360.0, "must be from -360 to 360 degrees"
 type Rotations = List<Degrees> where it.size > 0, "must allow at least one rotation"
-type Name = Text where is_name(it), "must be printable, and not blank"
+pub type Name = Text where is_name(it), "must be printable, and not blank"
 
 // XML has no way to write U+FFFE or U+FFFF.
 fn is_name(text: Str) -> Bool {
@@ -120,7 +120,7 @@ fn from_file(file: DesignFile) -> Design {
   }
 }
 
-fn length(millimeters: F64) -> Int { rounded(millimeters * F64(per_mm)) }
+pub fn length(millimeters: F64) -> Int { rounded(millimeters * F64(per_mm)) }
 
 fn even_length(millimeters: F64) -> Int { 2 * length(millimeters / 2.0) }
 
