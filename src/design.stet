@@ -14,8 +14,8 @@ fn is_color(text: Str) -> Bool {
 pub data Pose { degrees: F64, outline: Outline }
 
 // Rotations that are whole turns apart are the same, though their decimals may round differently.
-pub fn Pose.faces_like(self, other: Pose) -> Bool {
-  turns = (@degrees - other.degrees) / 360.0
+pub fn Pose.faces(self, degrees: F64) -> Bool {
+  turns = (@degrees - degrees) / 360.0
   (turns - turns.round()).abs() < 1e-12
 }
 
@@ -30,8 +30,18 @@ pub data Motif {
   poses: List<Pose>,
 } where poses.size > 0
 
+// An exact match comes first, since the corners of poses a whole turn apart may round differently.
+pub fn Motif.pose_at(self, degrees: F64) -> Size? {
+  @poses.find_where(pose => pose.degrees == degrees)
+    else @poses.find_where(pose => pose.faces(degrees))
+}
+
 pub data Design { tile: Tile, clearance: Int, background: Color, motifs: List<Motif> }
   where clearance >= 1
+
+pub fn Design.motif_named(self, name: Str) -> Size? {
+  @motifs.find_where(motif => motif.name == name)
+}
 
 pub data InvalidDesign { message: Text }
 

@@ -82,3 +82,10 @@ test "any triangle keeps the area that it's drawn with, and its print can be rep
   expect outcome.survey.layout.placed.size == 3
   expect design.motifs[0].area == F64(base.cross(apex).abs()) / 2.0
 }
+
+test "a rotation is the allowed one that it equals, or else one that's whole turns from it" {
+  dart = parse(sample.replace("[0, 90]", "[-180, 180, 0.1, 360]")).motifs[0]
+  expect dart.pose_at(-180.0) == 0 and dart.pose_at(180.0) == 1
+  expect dart.pose_at(-359.9) == 2 and dart.pose_at(0.0) == 3 and dart.pose_at(-360.0) == 3
+  expect dart.pose_at(90.0) is none and dart.pose_at(0.100001) is none
+}

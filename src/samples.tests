@@ -15,14 +15,19 @@ pub fn motif_of(name: Str, quantity: Size, outline: Outline, rotations: [F64] = 
   Motif { name, color: "#000", quantity, area: outline.area(), poses }
 }
 
+pub fn square(name: Str, quantity: Size, side_mm: Int) -> Motif {
+  half = side_mm * per_mm / 2
+  corners = [Point(-half, -half), Point(half, -half), Point(half, half), Point(-half, half)]
+  motif_of(name, quantity, Outline(corners))
+}
+
 // Upright 10 mm squares on a 100 mm tile, with a clearance of 2 mm.
 pub fn squares(repeat: Repeat, quantity: Size) -> Design {
-  outline = Outline([at_mm(-5, -5), at_mm(5, -5), at_mm(5, 5), at_mm(-5, 5)])
   Design {
     tile: Tile { width: 100 * per_mm, height: 100 * per_mm, repeat },
     clearance: 2 * per_mm,
     background: "#fff",
-    motifs: [motif_of("square", quantity, outline)],
+    motifs: [square("square", quantity, 10)],
   }
 }
 

@@ -18,14 +18,19 @@ pub fn any_point(tile: Tile, edit rng: Rng) -> Point {
 pub fn toss(design: Design, edit rng: Rng) -> Layout {
   claim identical(result.design, design)
 
-  // Large motifs go first, since small ones can still fit between them.
-  var order = List.filled_by(design.motifs.size, index => index)
-  order.sort_by(index => -design.motifs[index].area)
-
   var layout = Layout(design)
-  for motif in order { toss_copies(edit layout, motif, edit rng) }
-
+  fill(edit layout, edit rng)
   layout
+}
+
+// Tosses in whatever the quantities still call for.
+pub fn fill(edit layout: Layout, edit rng: Rng) {
+  claim identical(layout.design, (old layout).design)
+
+  // Large motifs go first, since small ones can still fit between them.
+  var order = List.filled_by(layout.design.motifs.size, index => index)
+  order.sort_by(index => -layout.design.motifs[index].area)
+  for motif in order { toss_copies(edit layout, motif, edit rng) }
 }
 
 // A copy first tries to stay a whole spacing from its twins, and settles for less with each miss.
@@ -34,7 +39,7 @@ fn toss_copies(edit layout: Layout, motif: Size, edit rng: Rng) {
 
   tile = layout.design.tile
   spacing = (F64(tile.area()) / F64(layout.design.motifs[motif].quantity)).sqrt()
-  var twins = List<Point>(), misses = 0
+  var twins = layout.placed.filter(each => each.motif == motif).map(each => each.at), misses = 0
   while layout.unplaced[motif] > 0 and misses < max_misses {
     at = any_point(tile, edit rng)
     pose = rng.below(layout.design.motifs[motif].poses.size)

@@ -44,3 +44,11 @@ test "every allowed rotation is used" {
   design.motifs[0].poses = List.filled(3, design.motifs[0].poses[0])
   expect Set.of(toss(design, edit rng).placed.map(each => each.pose)) == Set.of([0, 1, 2])
 }
+
+test "a new copy keeps away from the twins that are there already" {
+  var rng = random.new(each(0..10)), layout = Layout(samples.squares(:straight, 4))
+  expect layout.place(0, 0, samples.at_mm(50, 50))
+  fill(edit layout, edit rng)
+  expect layout.design.tile.shortest_step(layout.placed[0].at, layout.placed[1].at).length()
+    > 45_000.0
+}

@@ -81,7 +81,7 @@ fn close_pairs(layout: Layout, family: Family) -> List<Link> {
       if shortfall <= 0 { continue }
 
       // Twins that face the same way stand out more.
-      full = if poses[a.pose].faces_like(poses[b.pose]) {
+      full = if poses[a.pose].faces(poses[b.pose].degrees) {
         link_severity * 3 / 2
       } else {
         link_severity

@@ -1,0 +1,83 @@
+// Starts from a saved layout: decides which of its copies stay, and tosses in what's missing.
+import random { Rng }
+import ./design { Design }
+import ./layout { Layout, Placement }
+import ./layout_file { Entry }
+import ./scatter
+
+pub table Reason       | text: Str {
+  not_in_design        | "not in the design"
+  rotation_not_allowed | "rotation not allowed"
+  over_quantity        | "over the quantity"
+  no_room              | "no room"
+}
+
+// A copy that can't stay. Copies are numbered from 1, in file order.
+pub data Misfit { number: Int, motif: Text, reason: Reason }
+
+pub fn Misfit.describe(self) -> Text { "Copy {@number} ({@motif}): {@reason.text}" }
+
+// What became of the file's copies. Those that were set aside are in file order.
+pub data Account { pinned: Int, loose: Int, set_aside: List<Misfit> }
+
+// Fails with the first pinned copy that can't stay.
+pub fn fill_around(design: Design, entries: [Entry], edit rng: Rng) -> (Layout, Account) {
+  var layout = with_pins(design, entries)
+  pinned = layout.placed.size
+
+  var set_aside = List<Misfit>(), loose = 0
+  for index in loose_by_size(design, entries) {
+    match admit(edit layout, entries[index]) {
+      :stays(_) => loose += 1
+      :cannot_stay(reason) => set_aside.push(misfit(entries, index, reason))
+    }
+  }
+
+  scatter.fill(edit layout, edit rng)
+  set_aside.sort_by(each => each.number)
+  (layout, Account { pinned, loose, set_aside })
+}
+
+fn with_pins(design: Design, entries: [Entry]) -> Layout {
+  var layout = Layout(design)
+  for index, entry in entries {
+    if entry.pinned and admit(edit layout, entry) is :cannot_stay(reason) {
+      fail misfit(entries, index, reason)
+    }
+  }
+
+  layout
+}
+
+// Returns the indexes of the loose copies, largest motif first, and ties in file order.
+fn loose_by_size(design: Design, entries: [Entry]) -> List<Size> {
+  // A motif that isn't in the design takes no room, so it can go anywhere in the order.
+  areas = entries.map(entry => match design.motif_named(entry.motif) {
+    some(motif) => F64(design.motifs[motif].area)
+    none => 0.0
+  })
+
+  var order = List<Size>()
+  for index, entry in entries {
+    if not entry.pinned { order.push(index) }
+  }
+
+  order.sort_by(index => -areas[index])
+  order
+}
+
+fn misfit(entries: [Entry], index: Size, reason: Reason) -> Misfit {
+  Misfit { number: index + 1, motif: entries[index].motif, reason }
+}
+
+type Verdict = stays(Placement) | cannot_stay(Reason)
+
+// Places a copy just as it's given, or else gives the first reason why it can't stay.
+fn admit(edit layout: Layout, entry: Entry) -> Verdict {
+  motif = layout.design.motif_named(entry.motif) else return :cannot_stay(:not_in_design)
+  pose = layout.design.motifs[motif].pose_at(entry.rotation)
+    else return :cannot_stay(:rotation_not_allowed)
+  if layout.unplaced[motif] == 0 { return :cannot_stay(:over_quantity) }
+  if not layout.place(motif, pose, entry.center(), entry.pinned) { return :cannot_stay(:no_room) }
+  :stays(layout.placed[layout.placed.size - 1])
+}

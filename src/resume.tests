@@ -1,0 +1,108 @@
+import random
+import ./geometry { Outline, Point }
+import ./layout_file
+import ./repair
+import ./samples { at_mm }
+import ./survey { Survey }
+import ./tile { Repeat }
+
+fn loose(motif: Str, x: F64, y: F64, rotation: F64 = 0.0) -> Entry {
+  Entry { motif, x, y, rotation }
+}
+
+fn pinned(motif: Str, x: F64, y: F64, rotation: F64 = 0.0) -> Entry {
+  Entry { motif, x, y, rotation, pinned: true }
+}
+
+// Two 10 mm squares, and one more square motif for each name and side.
+fn squares_and(others: [(Str, Int)], repeat: Repeat = :straight) -> Design {
+  var design = samples.squares(repeat, 2)
+  for (name, side) in others { design.motifs.push(samples.square(name, 1, side)) }
+  design
+}
+
+fn resumed(design: Design, entries: [Entry]) -> (Layout, Account) {
+  var rng = random.new(1)
+  fill_around(design, entries, edit rng)
+}
+
+fn set_aside(design: Design, entries: [Entry]) -> List<Text> {
+  resumed(design, entries).1.set_aside.map(each => each.describe())
+}
+
+test "copies stay as given, and the rest of the quantities are tossed in" {
+  (layout, account) =
+    resumed(squares_and([("slab", 30)]), [loose("square", 10.0, 10.5), pinned("slab", 50.0, 50.0)])
+  expect account == Account { pinned: 1, loose: 1, set_aside: [] }
+  expect layout.placed[..2] == [
+    Placement { motif: 1, pose: 0, at: at_mm(50, 50), is_pinned: true },
+    Placement { motif: 0, pose: 0, at: Point(10_000, 10_500) },
+  ]
+  expect layout.unplaced == [0, 0] and not layout.placed[2].is_pinned
+}
+
+test "a position outside the tile wraps by the repeat" {
+  (repeat, inside) = each((Repeat.straight, at_mm(10, 94)), (Repeat.half_drop, at_mm(10, 44)))
+  expect resumed(squares_and([], repeat), [pinned("square", 110.0, -6.0)]).0.placed[0].at == inside
+}
+
+test "only the first reason that applies is reported" {
+  entries: List<Entry> = [
+    loose("square", 10.0, 10.0),
+    loose("square", 21.999, 10.0),
+    loose("square", 22.0, 10.0),
+    loose("square", 10.0, 10.0),
+    loose("square", 10.0, 10.0, 90.0),
+    loose("fern", 10.0, 10.0, 90.0),
+    loose("giant", 60.0, 60.0),
+  ]
+  expect set_aside(squares_and([("giant", 100)]), entries) == [
+    "Copy 2 (square): no room",
+    "Copy 4 (square): over the quantity",
+    "Copy 5 (square): rotation not allowed",
+    "Copy 6 (fern): not in the design",
+    "Copy 7 (giant): no room",
+  ]
+}
+
+test "pinned copies are taken first, then the largest, and ties in file order" {
+  design = squares_and([("slab", 30), ("equal", 10)])
+  (square, slab, equal) =
+    (loose("square", 9.0, 9.0), loose("slab", 9.0, 9.0), loose("equal", 9.0, 9.0))
+  expect set_aside(design, [slab, pinned("square", 9.0, 9.0)]) == ["Copy 1 (slab): no room"]
+  expect set_aside(design, [square, slab]) == ["Copy 1 (square): no room"]
+  expect set_aside(design, [equal, square]) == ["Copy 2 (square): no room"]
+  expect set_aside(design, [square, equal]) == ["Copy 2 (equal): no room"]
+}
+
+test "the first pinned copy that can't stay refuses the run" {
+  (entry, reason) = each(
+    (pinned("fern", 50.0, 50.0), Reason.not_in_design),
+    (pinned("square", 50.0, 50.0, 1.0), Reason.rotation_not_allowed),
+    (pinned("slab", 50.0, 50.0), Reason.over_quantity),
+    (pinned("square", 95.0, 10.0), Reason.no_room),
+  )
+  entries: List<Entry> = [
+    loose("moss", 0.0, 0.0),
+    pinned("slab", 10.0, 10.0),
+    entry,
+    pinned("moss", 0.0, 0.0),
+  ]
+  _ = resumed(squares_and([("slab", 30)]), entries) catch refusal {
+    expect refusal == Misfit { number: 3, motif: entry.motif, reason }
+    return
+  }
+
+  panic("it wasn't refused")
+}
+
+test "a run's own layout gives the same print, if nothing was unplaced" (seed: u32) {
+  var rng = random.new(seed)
+  repaired =
+    repair.improve(Survey.of(samples.any_pinned_layout(edit rng)), 5, edit rng).survey.layout
+  var design = copy repaired.design
+  for index, count in repaired.unplaced { design.motifs[index].quantity -= count }
+
+  (layout, account) = resumed(design, layout_file.parse(layout_file.text(repaired)))
+  expect Set.of(layout.placed) == Set.of(repaired.placed) and account.set_aside.is_empty()
+}
