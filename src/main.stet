@@ -2,14 +2,16 @@
 import cli
 import io
 import markup
-import random
+import random { Rng }
 import system
-import ./design { InvalidDesign }
+import ./design { Design, InvalidDesign }
 import ./drawing
-import ./layout_file
+import ./layout { Layout }
+import ./layout_file { InvalidLayout }
 import ./preview
 import ./repair
 import ./report
+import ./resume { Misfit }
 import ./scatter
 import ./survey { Survey }
 
@@ -18,6 +20,7 @@ import ./survey { Survey }
 data Options {
   design: cli.File,
   folder: cli.File,
+  from: cli.File?,       // start from this layout
   seed: Int = 1,         // another seed gives another toss
   tries: Size = 10_000,  // how many repairs to try
   repeats: Repeats = 4,  // how many tiles the preview shows each way
@@ -60,7 +63,8 @@ fn run(options: Options) {
   }
 
   var rng = random.new(options.seed)
-  start = Survey.of(scatter.toss(wanted, edit rng))
+  (filled, opening) = first_layout(options, wanted, edit rng)
+  start = Survey.of(filled)
   outcome = repair.improve(start, options.tries, edit rng)
   {
     save(
@@ -69,10 +73,25 @@ fn run(options: Options) {
       layout_file.text(outcome.survey.layout),
       preview.draw(outcome.survey, options.repeats),
     )
-    io.write_stdout(report.summary(start, outcome))
+    io.write_stdout(opening + report.summary(start, outcome))
   } catch io.Error(e) {
     fail Failure.write_failed("{e}")
   }
+}
+
+// Returns the layout to repair, and what the report says about where it came from.
+fn first_layout(options: Options, wanted: Design, edit rng: Rng) -> (Layout, Text) {
+  file = options.from else return (scatter.toss(wanted, edit rng), "")
+  source = io.read(file.path()) catch e { fail Failure.bad_input("{e}") }
+  entries = layout_file.parse(source) catch InvalidLayout(e) {
+    fail Failure.bad_input("{file.text()}: {e.message}")
+  }
+
+  (filled, account) = resume.fill_around(wanted, entries, edit rng) catch Misfit(pin) {
+    fail Failure.bad_input("{file.text()}: {pin.describe()}")
+  }
+
+  (filled, report.opening(account))
 }
 
 fn save(options: Options, tile_svg: Html, layout_json: Str, preview_svg: Html) {
@@ -81,6 +100,12 @@ fn save(options: Options, tile_svg: Html, layout_json: Str, preview_svg: Html) {
   for name in ["tile.svg", "layout.json", "preview.svg"] {
     if io.is_same_file("{folder}/{name}", options.design.path()) {
       fail Failure.bad_input("{name} would overwrite the design")
+    }
+  }
+
+  for name in ["tile.svg", "preview.svg"] {
+    if options.from is some(file) and io.is_same_file("{folder}/{name}", file.path()) {
+      fail Failure.bad_input("{name} would overwrite the layout")
     }
   }
 

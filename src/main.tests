@@ -234,3 +234,193 @@ test "two runs into one folder leave the files of one of them" with scenarios {
     check_concurrent("design.json out --seed 1 --tries 0", "design.json out --seed 2 --tries 0")
   })
 }
+
+fn design_of(width: Int, height: Int, repeat: Str, motifs: Str) -> Text {
+  """
+    \{"tile": \{"width": {width}, "height": {height}, "repeat": "{repeat}"}, "clearance": 1,
+      "motifs": [{motifs}]}
+    """
+}
+
+fn chips(quantity: Int) -> Text {
+  """
+    \{"name": "chip", "quantity": {quantity}, "rotations": [0, 180],
+      "points": [[0, 0], [10, 0], [10, 10], [0, 10]]}
+    """
+}
+
+fn write_layout(copies: [Str]) {
+  write_file("mine.json", "\{\"copies\": [{copies.join(", ")}]}")
+}
+
+fn flawless(hole: Str, lane_length: Str) -> Text {
+  """
+    Flaws             Tossed  Repaired
+    Holes                  0         0
+    Empty lanes            0         0
+    Clumps of twins        0         0
+    Stripes of twins       0         0
+    Flaw score             0         0
+
+    Kept 0 of 0 repairs tried.
+    A hole is over {hole} mm across. A lane is 1.4 mm wide and over {lane_length} mm long.
+
+    No flaws remain.
+
+    """
+}
+
+test "it reports what became of a layout, and can go on from the one that it saves" with scenarios {
+  with_tool(() => {
+    write_file("design.json", design_of(22, 22, "straight", chips(4)))
+    write_layout([
+      `{"motif": "chip", "x": 6, "y": 5}`,
+      `{"motif": "chip", "x": 5, "y": 5, "rotation": 0, "pinned": true}`,
+      `{"motif": "fern", "x": 16, "y": 5}`,
+      `{"motif": "chip", "x": 16, "y": 5, "rotation": 90}`,
+      `{"motif": "chip", "x": 16, "y": 5, "rotation": -180}`,
+      `{"motif": "chip", "x": 5, "y": -6}`,
+      `{"motif": "chip", "x": 38, "y": 16, "rotation": 180}`,
+      `{"motif": "chip", "x": 5, "y": 5}`,
+    ])
+    rest = """
+      Motif  Requested  Placed  Unplaced
+      chip           4       4         0
+
+      {flawless("4.1", "23.9")}
+      """
+    stdout = """
+      From the layout: 1 pinned, 3 loose, 4 set aside.
+      Copy 1 (chip): no room
+      Copy 3 (fern): not in the design
+      Copy 4 (chip): rotation not allowed
+      Copy 8 (chip): over the quantity
+
+      {rest}
+      """
+    expect run_command("design.json out --from mine.json") == CommandResult { exit_code: 0, stdout }
+    first = files_in("out")
+    expect first.layout == """
+      \{"copies": [
+        \{"motif": "chip", "x": 5, "y": 5, "rotation": 0, "pinned": true},
+        \{"motif": "chip", "x": 16, "y": 5, "rotation": 180, "pinned": false},
+        \{"motif": "chip", "x": 5, "y": 16, "rotation": 0, "pinned": false},
+        \{"motif": "chip", "x": 16, "y": 16, "rotation": 180, "pinned": false}
+      ]}
+
+      """
+    expect run_command("design.json out --from out/layout.json --tries 0") == CommandResult {
+      exit_code: 0,
+      stdout: "From the layout: 1 pinned, 3 loose, 0 set aside.\n\n{rest}",
+    }
+
+    expect files_in("out") == first
+  })
+}
+
+// The tile has room for one of these, and the slab is slightly larger.
+const chip_and_slab = """
+  \{"name": "chip", "quantity": 1, "points": [[0, 0], [9.9, 0], [9.9, 9.9], [0, 9.9]]},
+  \{"name": "slab", "quantity": 1, "points": [[0, 0], [10, 0], [10, 10], [0, 10]]}
+  """
+
+test "a pinned copy keeps its room from a larger motif" with scenarios {
+  with_tool(() => {
+    write_file("design.json", design_of(11, 11, "straight", chip_and_slab))
+    write_layout([`{"motif": "chip", "x": 5, "y": 5, "pinned": true}`])
+    stdout = """
+      From the layout: 1 pinned, 0 loose, 0 set aside.
+
+      Motif  Requested  Placed  Unplaced
+      chip           1       1         0
+      slab           1       0         1
+
+      {flawless("4.2", "24")}
+      """
+    expect run_command("design.json out --from mine.json") == CommandResult { exit_code: 0, stdout }
+  })
+}
+
+test "a tile that's all pinned is checked, and left as it is" with scenarios {
+  with_tool(() => {
+    write_file("design.json", design_of(40, 20, "straight", chips(2)))
+    write_layout([
+      `{"motif": "chip", "x": 10, "y": 10, "rotation": 0, "pinned": true}`,
+      `{"motif": "chip", "x": 22, "y": 10, "rotation": 180, "pinned": true}`,
+    ])
+    stdout = """
+      From the layout: 2 pinned, 0 loose, 0 set aside.
+
+      Motif  Requested  Placed  Unplaced
+      chip           2       2         0
+
+      Flaws             Tossed  Repaired
+      Holes                  1         1
+      Empty lanes            2         2
+      Clumps of twins        1         1
+      Stripes of twins       0         0
+      Flaw score          1112      1112
+
+      Kept 0 of 50 repairs tried.
+      A hole is over 16.7 mm across. A lane is 5.6 mm wide and over 59.3 mm long.
+
+      Remaining flaws, by score:
+         804  endless lane, vertical, from (0, 0)
+         252  endless lane, horizontal, from (0, 0)
+          43  clump of 2 × chip, one at (10, 10)
+          13  hole 18.9 mm across at (35, 0)
+
+      """
+    expect run_command("design.json out --from mine.json --tries 50")
+      == CommandResult { exit_code: 0, stdout }
+  })
+}
+
+test "a position is a copy's center of area, about which it's turned clockwise" with scenarios {
+  motifs = """
+    \{"name": "sail", "quantity": 1, "points": [[0, 0], [30, 0], [0, 30]], "rotations": [0, 90]},
+    \{"name": "dot", "quantity": 2, "points": [[0, 0], [2, 0], [2, 2], [0, 2]]}
+    """
+  with_tool(() => {
+    write_file("design.json", design_of(100, 100, "straight", motifs))
+    write_layout([
+      `{"motif": "sail", "x": 50, "y": 50, "rotation": 90, "pinned": true}`,
+      `{"motif": "dot", "x": 62, "y": 55, "pinned": true}`,
+      `{"motif": "dot", "x": 42, "y": 62, "pinned": true}`,
+    ])
+    expect run_command("design.json out --from mine.json --tries 200").exit_code == 0
+    expect saved("out/tile.svg").contains("points='60,40 60,70 30,40'")
+  })
+}
+
+test "a layout that's refused exits with 2, and changes no file" with scenarios {
+  (second, name, message) = each(
+    (
+      `{"motif": "chip", "x": 32.001, "y": 30, "pinned": true}`,
+      "mine.json",
+      "Copy 2 (chip): no room",
+    ),
+    (`{"motif": "chip", "x": 5, "y": 5, "pined": true}`, "mine.json", "pined"),
+    (`{"motif": "chip"`, "mine.json", "toss: mine.json: "),
+    ("", "missing.json", "no such file or folder"),
+  )
+  with_tool(() => {
+    write_file("design.json", design_of(40, 40, "half-drop", chips(2)))
+    write_layout([`{"motif": "chip", "x": 3, "y": 10, "pinned": true}`, second])
+    expect run_command("design.json out --tries 0").exit_code == 0
+    before = files_in("out")
+    run = run_command("design.json out --from {name}")
+    expect run.exit_code == 2 and run.stdout == "" and run.stderr.contains(message)
+    expect files_in("out") == before
+  })
+}
+
+test "a picture never overwrites the layout that the run starts from" with scenarios {
+  name = each("tile.svg", "preview.svg")
+  with_tool(() => {
+    write_file(name, `{"copies": []}`)
+    expect run_command("design.json . --from {name} --tries 0")
+      == CommandResult { exit_code: 2, stderr: "toss: {name} would overwrite the layout\n" }
+    expect saved(name) == `{"copies": []}`
+  })
+}

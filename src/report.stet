@@ -4,9 +4,17 @@ import ./flaw { Band, Category, Flaw, Twins }
 import ./geometry { Point, per_mm, rounded }
 import ./layout { Layout }
 import ./repair { Outcome }
+import ./resume { Account }
 import ./survey { Survey }
 
 const listed_flaws = 10
+
+// This comes before the summary, in a run that starts from a layout.
+pub fn opening(account: Account) -> Text {
+  var text = "From the layout: {account.pinned} pinned, {account.loose} loose, {account.set_aside.size} set aside.\n"
+  for misfit in account.set_aside { text += "{misfit.describe()}\n" }
+  text + "\n"
+}
 
 pub fn summary(start: Survey, outcome: Outcome) -> Text {
   end = outcome.survey
