@@ -224,3 +224,12 @@ pub fn Layout.obstacle(self, motif: Size, pose: Size, at: Point) -> Int? {
   if not @fits_tile(placement) { return none }
   @placed.find_where(other => not is_clear(@design, placement, other, is_itself: false))
 }
+
+// Returns all such motifs, or none for a pose that's too large for the tile.
+pub fn Layout.obstacles(self, motif: Size, pose: Size, at: Point) -> List<Placement>? {
+  require motif < @design.motifs.size, pose < @design.motifs[motif].poses.size
+
+  placement = Placement { motif, pose, at: @design.tile.wrap(at) }
+  if not @fits_tile(placement) { return none }
+  @placed.filter(other => not is_clear(@design, placement, other, is_itself: false))
+}

@@ -324,6 +324,24 @@ const chip_and_slab = """
   \{"name": "slab", "quantity": 1, "points": [[0, 0], [10, 0], [10, 10], [0, 10]]}
   """
 
+test "a loose copy gives way to a larger motif" with scenarios {
+  with_tool(() => {
+    write_file("design.json", design_of(11, 11, "straight", chip_and_slab))
+    write_layout([`{"motif": "chip", "x": 5, "y": 5}`])
+    stdout = """
+      From the layout: 0 pinned, 0 loose, 1 set aside.
+      Copy 1 (chip): no room
+
+      Motif  Requested  Placed  Unplaced
+      chip           1       0         1
+      slab           1       1         0
+
+      {flawless("4.1", "23.9")}
+      """
+    expect run_command("design.json out --from mine.json") == CommandResult { exit_code: 0, stdout }
+  })
+}
+
 test "a pinned copy keeps its room from a larger motif" with scenarios {
   with_tool(() => {
     write_file("design.json", design_of(11, 11, "straight", chip_and_slab))

@@ -25,15 +25,26 @@ pub fn fill_around(design: Design, entries: [Entry], edit rng: Rng) -> (Layout, 
   var layout = with_pins(design, entries)
   pinned = layout.placed.size
 
-  var set_aside = List<Misfit>(), loose = 0
+  var stayed = List<(Size, Placement)>(), set_aside = List<Misfit>()
   for index in loose_by_size(design, entries) {
     match admit(edit layout, entries[index]) {
-      :stays(_) => loose += 1
+      :stays(placement) => stayed.push((index, placement))
       :cannot_stay(reason) => set_aside.push(misfit(entries, index, reason))
     }
   }
 
   scatter.fill(edit layout, edit rng)
+
+  // A copy that gave way can't have landed where it was, since a larger one is there now.
+  var loose = 0
+  for (index, placement) in stayed {
+    if layout.placed.has(placement) {
+      loose += 1
+    } else {
+      set_aside.push(misfit(entries, index, :no_room))
+    }
+  }
+
   set_aside.sort_by(each => each.number)
   (layout, Account { pinned, loose, set_aside })
 }

@@ -106,3 +106,19 @@ test "a run's own layout gives the same print, if nothing was unplaced" (seed: u
   (layout, account) = resumed(design, layout_file.parse(layout_file.text(repaired)))
   expect Set.of(layout.placed) == Set.of(repaired.placed) and account.set_aside.is_empty()
 }
+
+test "copies that give way are set aside in file order, and tossed afresh" {
+  // The slab can pass one square across and one down, but not all three.
+  var design = squares_and([("slab", 70)])
+  design.motifs[0].quantity = 3
+  entries: List<Entry> = [
+    loose("square", 50.0, 50.0),
+    loose("fern", 0.0, 0.0),
+    pinned("square", 0.0, 0.0),
+    pinned("square", 25.0, 25.0),
+  ]
+  (layout, account) = resumed(design, entries)
+  expect account.pinned == 2 and account.loose == 0 and layout.unplaced == [0, 0]
+  expect set_aside(design, entries)
+    == ["Copy 1 (square): no room", "Copy 2 (fern): not in the design"]
+}

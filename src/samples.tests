@@ -199,6 +199,16 @@ pub fn polygons_near(layout: Layout, spot: Spot, reach: F64) -> List<List<Spot>>
   near
 }
 
+// Whether two copies would lack clearance, by the model.
+pub fn clash(design: Design, a: Placement, b: Placement) -> Bool {
+  var alone = Layout(design)
+  expect alone.place(b.motif, b.pose, b.at)
+  ours = model.polygon(a.outline(design).points, model.spot(a.at))
+  clearance = F64(design.clearance)
+  polygons_near(alone, model.spot(a.at), 31_000.0 + clearance)
+    .any(theirs => model.distance_between(ours, theirs) < clearance)
+}
+
 // Tests the counts and the clearance by the model.
 pub fn expect_sound(layout: Layout) {
   for index, motif in layout.design.motifs {

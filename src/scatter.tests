@@ -52,3 +52,80 @@ test "a new copy keeps away from the twins that are there already" {
   expect layout.design.tile.shortest_step(layout.placed[0].at, layout.placed[1].at).length()
     > 45_000.0
 }
+
+// Sixteen squares stand 25 mm apart, and one more motif is unplaced.
+fn grid_lacking(side_mm: Int, pins: Size = 0) -> Layout {
+  var design = samples.squares(:straight, 16)
+  design.motifs.push(samples.square("newcomer", 1, side_mm))
+  var layout = Layout(design)
+  for index, (x, y) in samples.grid() {
+    expect layout.place(0, 0, samples.at_mm(x, y), is_pinned: index < pins)
+  }
+
+  layout
+}
+
+// Fills a layout, and counts the copies that are no longer where they were.
+fn disturbed(edit layout: Layout, seed: Int) -> Int {
+  var rng = random.new(seed)
+  before = copy layout.placed
+  fill(edit layout, edit rng)
+  before.count(each => not layout.placed.has(each))
+}
+
+test "nothing gives way if there's free room, and otherwise as little as will do" {
+  (side_mm, wanted) = each((11, 0), (30, 1), (45, 4))
+  var layout = grid_lacking(side_mm)
+  expect disturbed(edit layout, each(0..3)) == wanted
+  expect layout.unplaced == [0, 0]
+}
+
+test "nothing gives way to a copy that then has no room" {
+  (side_mm, pins) = each((99, 0), (30, 16), (45, 15))
+  var layout = grid_lacking(side_mm, pins)
+  expect disturbed(edit layout, 1) == 0 and layout.unplaced == [0, 1]
+}
+
+test "a copy doesn't give way to a motif of its own size, or a smaller one" {
+  var design = samples.squares(:straight, 0)
+  design.motifs = [samples.square("slab", 1, 60), samples.square("newcomer", 1, each(59, 60))]
+  var layout = Layout(design)
+  expect layout.place(0, 0, samples.at_mm(50, 50))
+  expect disturbed(edit layout, 1) == 0 and layout.unplaced == [0, 1]
+}
+
+// Two motifs fill the tile, with a few pins, and a third has no copy placed yet.
+fn any_crowded_layout(edit rng: Rng) -> Layout {
+  var design = samples.any_design(edit rng)
+  design.motifs = design.motifs[..1]
+    + [samples.square("tile", 6, rng.between(4, 20)), samples.square("dot", 20, rng.between(2, 8))]
+  var layout = Layout(design)
+  for _ in 0..100 {
+    _ = layout.place(rng.between(1, 2), 0, any_point(design.tile, edit rng), rng.chance(0.1))
+  }
+
+  layout
+}
+
+test "by the model, a copy is only disturbed if it's loose and a larger new one needed its room" {
+  var rng = random.new(1), gave_way = 0
+  for _ in 0..40 {
+    before = any_crowded_layout(edit rng)
+    var after = copy before
+    fill(edit after, edit rng)
+    samples.expect_sound(after)
+    expect samples.pins(after) == samples.pins(before)
+
+    motifs = before.design.motifs
+    for gone in before.placed.filter(each => not after.placed.has(each)) {
+      gave_way += 1
+      expect after.placed.any(
+        other => not before.placed.has(other)
+          and motifs[other.motif].area > motifs[gone.motif].area
+          and samples.clash(before.design, gone, other)
+      )
+    }
+  }
+
+  expect gave_way >= 10
+}
