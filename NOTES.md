@@ -49,7 +49,8 @@ None.
 - A copy isn't the twin of its own repeats, since no move could part them.
 - The same design and options give the same pictures. They replace any that are in the folder.
 - A run that stops while it's saving may leave a notice in place of the preview. The tile and the
-  layout beside it may each be old or new. Runs into one folder take turns to save.
+  layout beside it may each be old or new. Runs into one folder take turns to save, and one that
+  goes on from the folder's own layout has its turn from before it reads that.
 - A design with an unknown field, or two motifs of one name, is refused.
 - A run is refused if it would save over the design, or save a picture over the layout that it
   starts from.

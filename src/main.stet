@@ -62,6 +62,7 @@ fn run(options: Options) {
     fail Failure.bad_input("{options.design.text()}: {e.message}")
   }
 
+  early_lock = lock_own_layout(options)
   var rng = random.new(options.seed)
   (filled, opening) = first_layout(options, wanted, edit rng)
   start = Survey.of(filled)
@@ -69,12 +70,27 @@ fn run(options: Options) {
   {
     save(
       options,
+      early_lock,
       drawing.tile(outcome.survey.layout),
       layout_file.text(outcome.survey.layout),
       preview.draw(outcome.survey, options.repeats),
     )
     io.write_stdout(opening + report.summary(start, outcome))
   } catch io.Error(e) {
+    fail Failure.write_failed("{e}")
+  }
+}
+
+// A run that goes on from its folder's own layout locks the folder before it reads that. Otherwise
+// it would undo whatever another run saved in the meantime.
+fn lock_own_layout(options: Options) -> io.Lock? {
+  file = try options.from
+  folder = options.folder.path()
+  is_there = io.exists(file.path()) catch e { fail Failure.bad_input("{e}") }
+  {
+    if not is_there or not io.is_within(file.path(), "{folder}/layout.json") { return none }
+    io.lock("{folder}/")
+  } catch e {
     fail Failure.write_failed("{e}")
   }
 }
@@ -94,7 +110,13 @@ fn first_layout(options: Options, wanted: Design, edit rng: Rng) -> (Layout, Tex
   (filled, report.opening(account))
 }
 
-fn save(options: Options, tile_svg: Html, layout_json: Str, preview_svg: Html) {
+fn save(
+  options: Options,
+  early_lock: io.Lock?,
+  tile_svg: Html,
+  layout_json: Str,
+  preview_svg: Html,
+) {
   folder = options.folder.path()
   io.make_folders(folder)
   for name in ["tile.svg", "layout.json", "preview.svg"] {
@@ -110,7 +132,7 @@ fn save(options: Options, tile_svg: Html, layout_json: Str, preview_svg: Html) {
   }
 
   // A preview mustn't be left beside another run's tile or layout, wherever this one stops.
-  _lock = io.lock("{folder}/")
+  _lock: io.Lock? = if early_lock is none { io.lock("{folder}/") } else { none }
   io.save("{folder}/preview.svg", preview.unfinished().text())
   io.save("{folder}/tile.svg", tile_svg.text())
   io.save("{folder}/layout.json", layout_json)

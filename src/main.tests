@@ -147,6 +147,9 @@ test "bad input exits with 2, and a failed write with 3" with scenarios {
       == CommandResult { exit_code: 2, stderr: "toss: twice.json: two motifs are named dart\n" }
     expect read_file("out/tile.svg") is none
     expect run_command("design.json twice.json").exit_code == 3
+    write_layout([])
+    expect run_command("design.json twice.json --from mine.json").exit_code == 3
+    expect run_command("design.json out --from out/layout.json").exit_code == 2
   })
 }
 
@@ -440,5 +443,38 @@ test "a picture never overwrites the layout that the run starts from" with scena
     expect run_command("design.json . --from {name} --tries 0")
       == CommandResult { exit_code: 2, stderr: "toss: {name} would overwrite the layout\n" }
     expect saved(name) == `{"copies": []}`
+  })
+}
+
+test "a run that goes on from the folder's layout doesn't undo another run's pin" with scenarios {
+  with_tool(() => {
+    expect run_command("design.json out --tries 0").exit_code == 0
+    write_layout([`{"motif": "dart", "x": 50, "y": 40, "pinned": true}`])
+    check_concurrent(
+      "design.json out --from out/layout.json --tries 0",
+      "design.json out --from mine.json --tries 0",
+    )
+  })
+}
+
+test "whatever fails, a run leaves the layout that it goes on from whole, old or new"
+    with scenarios {
+  with_tool(() => {
+    write_layout([`{"motif": "dart", "x": 50, "y": 40, "pinned": true}`])
+    for rest in [
+      "old --from mine.json --tries 0",
+      "out --from mine.json --tries 0",
+      "new --from old/layout.json --tries 20",
+    ] {
+      expect run_command("design.json {rest}").exit_code == 0
+    }
+
+    run = simulate(() => run_command("design.json out --from out/layout.json --tries 20"))
+    (before, after, left) = (files_in("old"), files_in("new"), files_in("out"))
+    expect before.layout != after.layout
+    expect left.layout == before.layout or left.layout == after.layout
+    expect left == before or left == after or not left.preview.contains("<polygon")
+    expect left == after or run.exit_code != 0
+    expect left == before or run.exit_code != 2
   })
 }
