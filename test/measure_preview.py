@@ -8,7 +8,7 @@ import xml.etree.ElementTree as xml
 from collections import Counter
 
 from measuring import (
-    SVG, corners, cross, distance_to_side, intrudes, is_inside, repeat_shift, run, sample, sides
+    SVG, centroid, corners, distance_to_side, intrudes, is_inside, repeat_shift, run, sample, sides
 )
 
 ROUNDING = 0.003  # The ends of a mark are rounded to micrometers.
@@ -98,11 +98,6 @@ def check_lane(tile, motifs, mark, width, length):
         assert abs(end - start) > length - REPORT_ROUNDING, "a lane is under the limit"
         assert not any(is_empty(tip, tip, ROUNDING) for tip in (start, end)), "a lane stops short"
     return [tip + side * along * drawn_width / 2 for tip in (start, end) for side in (1j, -1j)]
-
-
-def centroid(polygon):
-    weights = [(cross(a, b), a + b) for a, b in sides(polygon)]
-    return sum(weight * total for weight, total in weights) / (3 * sum(w for w, _ in weights))
 
 
 def check_twins(tile, motifs, mark):

@@ -60,6 +60,14 @@ def check(design, *options):
 count, score_left = check(sample("meadow"))
 assert count == 70 and score_left < 0.1, (count, score_left)
 
+# That layout doesn't suit this design's clearance, rotations or quantities.
+changed = sample("meadow")
+changed["clearance"] = 6
+changed["motifs"][0].update(quantity=9, rotations=[0, 18])
+changed["motifs"][2]["quantity"] = 5
+count, _ = check(changed, "--from", "out/layout.json", "--tries", "0")
+assert count == 61, count
+
 # This one is overfull. It holds more than the sample's 37 motifs, but not five times as many.
 count, score_left = check(sample("night", copies=5), "--tries", "1000")
 assert 37 < count < 185 and score_left < 1, (count, score_left)

@@ -46,6 +46,11 @@ def sides(polygon):
     return list(zip(polygon, polygon[1:] + polygon[:1]))
 
 
+def centroid(polygon):
+    weights = [(cross(a, b), a + b) for a, b in sides(polygon)]
+    return sum(weight * total for weight, total in weights) / (3 * sum(w for w, _ in weights))
+
+
 def distance_to_side(point, a, b):
     share = min(max(((point - a) / (b - a)).real, 0), 1)
     return abs(a + share * (b - a) - point)
