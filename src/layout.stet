@@ -77,6 +77,12 @@ spec fn says_which_fit(row: [Bool], design: Design, motif: Size) -> Bool {
     }
 }
 
+// It's of the same design as `earlier`, and each copy that was pinned there is pinned just so here.
+pub spec fn Layout.keeps_pins_of(self, earlier: Layout) -> Bool {
+  identical(@design, earlier.design)
+    and every each in earlier.placed { not each.is_pinned or @placed.has(each) }
+}
+
 // Starts with every motif unplaced.
 pub fn Layout.new(take design: Design) -> Layout {
   claim identical(result.design, old design) and result.placed.is_empty()
@@ -208,7 +214,8 @@ pub fn Layout.place(
 // Takes a loose copy off the tile, and counts it as unplaced. The last placed one takes its index.
 pub fn Layout.lift(edit self, index: Size) -> Placement {
   require index < @placed.size, not @placed[index].is_pinned
-  claim identical(@design, old @design)
+  claim @keeps_pins_of(old self)
+  claim every each in old @placed { each == (old @placed)[index] or @placed.has(each) }
 
   lifted = @placed.swap_remove(index)
   @unplaced[lifted.motif] += 1

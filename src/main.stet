@@ -43,6 +43,12 @@ fn run(options: Options) {
       and identical(layout.design, wanted)
   }
 
+  // A pinned copy is where the file puts it, turned as the file turns it, or nothing is drawn.
+  claim before drawing.tile(layout) {
+    options.from is none
+      or (last layout_file.parse returned entries and resume.honors_pins(layout, entries))
+  }
+
   claim before layout_file.text(layout) {
     last repair.improve returned outcome and identical(layout, outcome.survey.layout)
   }

@@ -11,7 +11,7 @@ const settling_tries = 40
 
 // Returns the layout after one move, or none if the move found no room or nothing loose.
 pub fn propose(survey: Survey, edit rng: Rng) -> Layout? {
-  claim if result is some(changed) { identical(changed.design, survey.layout.design) }
+  claim if result is some(changed) { changed.keeps_pins_of(survey.layout) }
 
   target = survey.flaws[try rng.weighted(survey.flaws.map(each => F64(each.severity).sqrt()))]
   move = match target.kind {
@@ -77,7 +77,7 @@ fn loose_among(layout: Layout, indexes: [Size]) -> List<Size> {
 
 // Makes a move. Loose copies that are in its way shuffle aside, or else take the spot that it left.
 fn apply(take layout: Layout, move: Move, spacing: Int, edit rng: Rng) -> Layout? {
-  claim if result is some(changed) { identical(changed.design, (old layout).design) }
+  claim if result is some(changed) { changed.keeps_pins_of(old layout) }
 
   mover = match move.source {
     :placed(index) => layout.lift(index)
@@ -103,7 +103,7 @@ fn apply(take layout: Layout, move: Move, spacing: Int, edit rng: Rng) -> Layout
 
 // Looks for room for a lifted motif, starting at `spot` and working outward.
 fn settle(edit layout: Layout, lifted: Placement, spot: Point, reach: Int, edit rng: Rng) -> Bool {
-  claim identical(layout.design, (old layout).design)
+  claim layout.keeps_pins_of(old layout)
 
   for attempt in 1..=settling_tries {
     pose = if rng.chance(0.5) { lifted.pose } else { any_pose(layout, lifted.motif, edit rng) }

@@ -12,7 +12,7 @@ spec fn loses_nothing(before: Layout, after: Layout) -> Bool {
 
 // Returns true if the proposal was kept.
 fn consider(edit survey: Survey, take proposal: Layout) -> Bool {
-  proved require identical(proposal.design, survey.layout.design)
+  proved require proposal.keeps_pins_of(survey.layout)
 
   // A repair is kept only if it lowers the flaw score.
   claim if result { survey.score < (old survey).score } else { identical(survey, old survey) }
@@ -20,6 +20,7 @@ fn consider(edit survey: Survey, take proposal: Layout) -> Bool {
   // The score is never lowered by easing the limits, or by leaving a motif off.
   claim identical(survey.inspector, (old survey).inspector)
   claim loses_nothing((old survey).layout, survey.layout)
+  claim survey.layout.keeps_pins_of((old survey).layout)
 
   for motif, count in proposal.unplaced {
     if count > survey.layout.unplaced[motif] { return false }
@@ -40,6 +41,7 @@ pub fn improve(start: Survey, tries: Size, edit rng: Rng) -> Outcome {
   claim if result.kept == 0 { identical(result.survey, start) }
   claim identical(result.survey.inspector, start.inspector)
   claim loses_nothing(start.layout, result.survey.layout)
+  claim result.survey.layout.keeps_pins_of(start.layout)
 
   var survey = copy start, tried = 0, kept = 0
   while tried < tries and not survey.flaws.is_empty() {

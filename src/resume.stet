@@ -20,8 +20,27 @@ pub fn Misfit.describe(self) -> Text { "Copy {@number} ({@motif}): {@reason.text
 // What became of the file's copies. Those that were set aside are in file order.
 pub data Account { pinned: Int, loose: Int, set_aside: List<Misfit> }
 
+// The placement is of the entry's motif, where the entry puts it, and turned as the entry turns it.
+spec fn is_as_given(design: Design, placement: Placement, entry: Entry) -> Bool {
+  placement.motif < design.motifs.size
+    and design.motifs[placement.motif].name == entry.motif
+    and design.motifs[placement.motif].pose_at(entry.rotation) == placement.pose
+    and placement.at == design.tile.wrap(entry.center())
+    and placement.is_pinned == entry.pinned
+}
+
+pub spec fn honors_pins(layout: Layout, entries: [Entry]) -> Bool {
+  every entry in entries {
+    not entry.pinned or any each in layout.placed { is_as_given(layout.design, each, entry) }
+  }
+}
+
 // Fails with the first pinned copy that can't stay.
 pub fn fill_around(design: Design, entries: [Entry], edit rng: Rng) -> (Layout, Account) {
+  claim if succeeds {
+    identical(result.0.design, design) and honors_pins(result.0, entries)
+  }
+
   var layout = with_pins(design, entries)
   pinned = layout.placed.size
 
@@ -50,6 +69,10 @@ pub fn fill_around(design: Design, entries: [Entry], edit rng: Rng) -> (Layout, 
 }
 
 fn with_pins(design: Design, entries: [Entry]) -> Layout {
+  claim if succeeds {
+    identical(result.design, design) and honors_pins(result, entries)
+  }
+
   var layout = Layout(design)
   for index, entry in entries {
     if entry.pinned and admit(edit layout, entry) is :cannot_stay(reason) {
@@ -85,6 +108,13 @@ type Verdict = stays(Placement) | cannot_stay(Reason)
 
 // Places a copy just as it's given, or else gives the first reason why it can't stay.
 fn admit(edit layout: Layout, entry: Entry) -> Verdict {
+  claim identical(layout.design, (old layout).design)
+  claim match result {
+    :stays(placement) => is_as_given(layout.design, placement, entry)
+      and layout.placed == (old layout).placed + [placement]
+    :cannot_stay(_) => identical(layout, old layout)
+  }
+
   motif = layout.design.motif_named(entry.motif) else return :cannot_stay(:not_in_design)
   pose = layout.design.motifs[motif].pose_at(entry.rotation)
     else return :cannot_stay(:rotation_not_allowed)

@@ -29,7 +29,7 @@ pub fn toss(design: Design, edit rng: Rng) -> Layout {
 
 // Tosses in whatever the quantities still call for.
 pub fn fill(edit layout: Layout, edit rng: Rng) {
-  claim identical(layout.design, (old layout).design)
+  claim layout.keeps_pins_of(old layout)
 
   // Large motifs go first, since small ones can still fit between them. So any copy that gives way
   // is tossed afresh when its own motif's turn comes.
@@ -39,7 +39,7 @@ pub fn fill(edit layout: Layout, edit rng: Rng) {
 }
 
 fn toss_copies(edit layout: Layout, motif: Size, edit rng: Rng) {
-  claim identical(layout.design, (old layout).design)
+  claim layout.keeps_pins_of(old layout)
 
   while layout.unplaced[motif] > 0 {
     if take_free_room(edit layout, motif, edit rng) { continue }
@@ -50,7 +50,7 @@ fn toss_copies(edit layout: Layout, motif: Size, edit rng: Rng) {
 
 // A copy first tries to stay a whole spacing from its twins, and settles for less with each miss.
 fn take_free_room(edit layout: Layout, motif: Size, edit rng: Rng) -> Bool {
-  claim identical(layout.design, (old layout).design)
+  claim layout.keeps_pins_of(old layout)
 
   tile = layout.design.tile
   spacing = (F64(tile.area()) / F64(layout.design.motifs[motif].quantity)).sqrt()
@@ -93,9 +93,10 @@ fn least_crowded_spot(layout: Layout, motif: Size, edit rng: Rng) -> Placement? 
   best
 }
 
-// Places a copy, and leaves those in its way unplaced. If it returns false, nothing has changed.
+// Places a copy, and leaves those in its way unplaced.
 fn displace(edit layout: Layout, spot: Placement) -> Bool {
-  claim identical(layout.design, (old layout).design)
+  claim result or identical(layout, old layout)
+  claim layout.keeps_pins_of(old layout)
 
   var cleared = copy layout
   while cleared.obstacle(spot.motif, spot.pose, spot.at) is some(index) {
