@@ -222,10 +222,19 @@ pub fn Layout.lift(edit self, index: Size) -> Placement {
   lifted
 }
 
+// Whether a copy at `spot` would lack clearance from `other`, or from one of its repeats.
+pub spec fn is_in_way(design: Design, other: Placement, spot: Placement) -> Bool {
+  wrapped = Placement { motif: spot.motif, pose: spot.pose, at: design.tile.wrap(spot.at) }
+  not clears_repeats(design, wrapped, other, false)
+}
+
 // Returns the index of a placed motif that leaves no room for a new one here. A pose that's too
 // large for the tile has none, since lifting others can't help it.
 pub fn Layout.obstacle(self, motif: Size, pose: Size, at: Point) -> Int? {
   require motif < @design.motifs.size, pose < @design.motifs[motif].poses.size
+  claim if result is some(index) {
+    0 <= index < @placed.size and is_in_way(@design, @placed[index], Placement { motif, pose, at })
+  }
 
   placement = Placement { motif, pose, at: @design.tile.wrap(at) }
   if not @fits_tile(placement) { return none }

@@ -3,7 +3,7 @@
 import random { Rng }
 import ./design { Design }
 import ./geometry { Point }
-import ./layout { Layout, Placement }
+import ./layout { Layout, Placement, is_in_way }
 import ./tile { Tile }
 
 // After this many misses in a row, a copy may land right beside a twin.
@@ -30,6 +30,7 @@ pub fn toss(design: Design, edit rng: Rng) -> Layout {
 // Tosses in whatever the quantities still call for.
 pub fn fill(edit layout: Layout, edit rng: Rng) {
   claim layout.keeps_pins_of(old layout)
+  claim if (old layout).unplaced.all(count => count == 0) { identical(layout, old layout) }
 
   // Large motifs go first, since small ones can still fit between them. So any copy that gives way
   // is tossed afresh when its own motif's turn comes.
@@ -40,6 +41,7 @@ pub fn fill(edit layout: Layout, edit rng: Rng) {
 
 fn toss_copies(edit layout: Layout, motif: Size, edit rng: Rng) {
   claim layout.keeps_pins_of(old layout)
+  claim if (old layout).unplaced[motif] == 0 { identical(layout, old layout) }
 
   while layout.unplaced[motif] > 0 {
     if take_free_room(edit layout, motif, edit rng) { continue }
@@ -95,8 +97,25 @@ fn least_crowded_spot(layout: Layout, motif: Size, edit rng: Rng) -> Placement? 
 
 // Places a copy, and leaves those in its way unplaced.
 fn displace(edit layout: Layout, spot: Placement) -> Bool {
-  claim result or identical(layout, old layout)
   claim layout.keeps_pins_of(old layout)
+
+  // Only loose copies of smaller motifs give way, only those in its way, and only if it's placed.
+  spec design = (old layout).design
+  claim if result {
+    layout.placed.has(Placement {
+      motif: spot.motif,
+      pose: spot.pose,
+      at: design.tile.wrap(spot.at),
+    })
+  } else {
+    identical(layout, old layout)
+  }
+
+  claim every each in (old layout).placed {
+    layout.placed.has(each)
+      or (design.motifs[each.motif].area < design.motifs[spot.motif].area
+        and is_in_way(design, each, spot))
+  }
 
   var cleared = copy layout
   while cleared.obstacle(spot.motif, spot.pose, spot.at) is some(index) {
