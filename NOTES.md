@@ -58,4 +58,5 @@ None.
   it. The new layout.json writes it as the design does.
 - A loose copy gives way only to a motif of greater area. Of the spots that are tried for the larger
   copy, it takes the one that disturbs the least.
-- Going on from a layout may list the same print's motifs in another order in the SVG files.
+- Going on from a layout may list the same print's motifs in another order in the SVG files. If a
+  repair had placed a copy that the toss couldn't, the limits differ too, and so may the marks.
