@@ -1,7 +1,10 @@
 # Notes
 
 ## Open questions
-None.
+- **Should a pinned copy whose rotation is full refuse the run?** The ticket on balance turns any
+  copy whose rotation is full, and doesn't mention pins. Turning a pin would break rule 10, and
+  leaving it would break rule 15. So the run is refused, as in `Copy 3 (kite): rotation is full`.
+  Pins are taken first, so that only happens if the pins alone can't be part of a balanced print.
 
 ## Rules that must always hold
 1. Motifs keep their clearance across every seam, from each other and from their own repeats.
@@ -21,6 +24,8 @@ None.
 13. A run that's refused changes no file.
 14. If nothing was unplaced, going on from a run's own layout with `--tries 0` gives exactly the
     same print.
+15. When all of a balanced motif's copies are placed, no rotation has two more of them than another.
+16. A design with no balanced motif gives the same report and files as before there was `balanced`.
 
 ## Other rules
 - Lengths and a layout's positions are rounded to a micrometer, and the tile's sides to two. A side
@@ -60,3 +65,11 @@ None.
   copy, it takes the one that disturbs the least.
 - Going on from a layout may list the same print's motifs in another order in the SVG files. If a
   repair had placed a copy that the toss couldn't, the limits differ too, and so may the marks.
+- A balanced motif has only the first of any rotations that are whole turns apart. A layout's copy
+  at another of them is saved with the first, and isn't reported as turned.
+- Copies that a full rotation can't take stay unplaced if the others have no room. A motif that's
+  only partly placed may still lean one way, up to its shares.
+- A repair lifts its copies before it puts them back, so twins may trade rotations, and a left-over
+  copy may go to another rotation.
+- A copy is only turned to the first rotation that isn't full. If it has no room so turned, or later
+  gives way, it's set aside, and its one line says `no room`.
