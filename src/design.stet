@@ -14,10 +14,12 @@ fn is_color(text: Str) -> Bool {
 pub data Pose { degrees: F64, outline: Outline }
 
 // Rotations that are whole turns apart are the same, though their decimals may round differently.
-pub fn Pose.faces(self, degrees: F64) -> Bool {
-  turns = (@degrees - degrees) / 360.0
+fn is_same_rotation(a: F64, b: F64) -> Bool {
+  turns = (a - b) / 360.0
   (turns - turns.round()).abs() < 1e-12
 }
+
+pub fn Pose.faces(self, degrees: F64) -> Bool { is_same_rotation(@degrees, degrees) }
 
 // In square micrometers. The limits for flaws divide by it.
 pub type Area = F64 where it > 0.0
@@ -28,6 +30,7 @@ pub data Motif {
   quantity: Size,
   area: Area,  // This is as drawn. A pose's corners are rounded, which can flatten a hairline.
   poses: List<Pose>,
+  is_balanced: Bool = false,
 } where poses.size > 0
 
 // An exact match comes first, since the corners of poses a whole turn apart may round differently.
@@ -67,6 +70,7 @@ data MotifEntry {
   points: List<(Coordinate, Coordinate)>,
   rotations: Rotations = [0.0],
   color: Color?,
+  balanced: Bool = false,
 }
 
 data DesignFile is Json {
@@ -83,12 +87,13 @@ pub fn parse(source: [u8]) -> Design {
   from_file(file)
 }
 
-// The motif has the entry's name and quantity, and a pose for each of its rotations and no other.
+// The motif has the entry's name, quantity and balance, and a pose for each angle and no other.
 spec fn is_as_entered(motif: Motif, entry: MotifEntry) -> Bool {
   motif.name == entry.name
     and motif.quantity == entry.quantity
-    and motif.poses.size == entry.rotations.size
-    and every index, pose in motif.poses { identical(pose.degrees, F64(entry.rotations[index])) }
+    and motif.is_balanced == entry.balanced
+    and motif.poses.size == entry.angles().size
+    and every index, pose in motif.poses { identical(pose.degrees, F64(entry.angles()[index])) }
 }
 
 fn from_file(file: DesignFile) -> Design {
@@ -113,7 +118,8 @@ fn from_file(file: DesignFile) -> Design {
       color: entry.color else palette[index % palette.size],
       quantity: entry.quantity,
       area: outline.area(),
-      poses: entry.rotations.map(degrees => Pose { degrees, outline: outline.turned(degrees) }),
+      poses: entry.angles().map(degrees => Pose { degrees, outline: outline.turned(degrees) }),
+      is_balanced: entry.balanced,
     })
   }
 
@@ -133,6 +139,17 @@ fn from_file(file: DesignFile) -> Design {
 pub fn length(millimeters: F64) -> Int { rounded(millimeters * F64(per_mm)) }
 
 fn even_length(millimeters: F64) -> Int { 2 * length(millimeters / 2.0) }
+
+// In a balanced motif, rotations that are whole turns apart count as one, the first that's listed.
+fn MotifEntry.angles(self) -> List<Degrees> {
+  if not @balanced { return @rotations }
+  var distinct = List<Degrees>()
+  for degrees in @rotations {
+    if not distinct.any(earlier => is_same_rotation(earlier, degrees)) { distinct.push(degrees) }
+  }
+
+  distinct
+}
 
 fn MotifEntry.outline(self) -> Outline {
   // Drawing programs often repeat a point, or close a polygon by ending on its first.

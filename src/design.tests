@@ -89,3 +89,19 @@ test "a rotation is the allowed one that it equals, or else one that's whole tur
   expect dart.pose_at(-359.9) == 2 and dart.pose_at(0.0) == 3 and dart.pose_at(-360.0) == 3
   expect dart.pose_at(90.0) is none and dart.pose_at(0.100001) is none
 }
+
+test "a motif is only balanced if it says so, with true or false" {
+  expect parse(sample.replace("[0, 90]", `[0, 90], "balanced": true`)).motifs
+      .map(motif => motif.is_balanced)
+    == [true, false]
+  expect parse(sample.replace("[0, 90]", `[0, 90], "balanced": false`)) == parse(sample)
+  other = each(`"yes"`, `"true"`, "1", "0", "null", "[true]")
+  expect refusal("[0, 90]", "[0, 90], \"balanced\": {other}").contains("motifs[0].balanced")
+}
+
+test "a balanced motif has only the first of the rotations that are whole turns apart" {
+  rotations = `[90, -180, 360, 0.1, 180, 90, 0, -359.9, -360, 0.100001], "balanced": true`
+  dart = parse(sample.replace("[0, 90]", rotations)).motifs[0]
+  expect dart.poses.map(pose => pose.degrees) == [90.0, -180.0, 360.0, 0.1, 0.100001]
+  expect dart.pose_at(180.0) == 1 and dart.pose_at(-360.0) == 2 and dart.pose_at(-359.9) == 3
+}
