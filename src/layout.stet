@@ -1,8 +1,9 @@
 // Where the motifs are. Only this module can change a Layout, so its claims hold whatever the
 // scatter and the repairs propose.
-import ./design { Design }
+import ./design { Design, Motif }
 import ./geometry { Bounds, Outline, Point, origin }
 import ./plane { Vector, keep_clear }
+import ./shares { Shares }
 
 // One copy of a motif. Its center is in the tile, though its outline may run over the edges.
 pub data Placement { motif: Size, pose: Size, at: Point, is_pinned: Bool = false }
@@ -16,6 +17,7 @@ pub type Layout {
   pub readonly design: Design,
   pub readonly placed: List<Placement>,
   pub readonly unplaced: List<Size>,  // There's a count for each motif.
+  pub readonly shares: List<Shares?>,  // Only a balanced motif has them.
   fitting: List<List<Bool>>,  // This says which poses of each motif clear their own repeats.
 }
   claim @fitting.size == @design.motifs.size
@@ -88,7 +90,18 @@ pub fn Layout.new(take design: Design) -> Layout {
   claim identical(result.design, old design) and result.placed.is_empty()
 
   fitting = List.filled_by(design.motifs.size, motif => fitting_poses(design, motif))
-  Layout { unplaced: design.motifs.map(motif => motif.quantity), placed: [], fitting, design }
+  shares = design.motifs.map(motif => empty_shares(motif))
+  Layout {
+    unplaced: design.motifs.map(motif => motif.quantity),
+    placed: [],
+    shares,
+    fitting,
+    design,
+  }
+}
+
+fn empty_shares(motif: Motif) -> Shares? {
+  if motif.is_balanced { Shares(motif.quantity, motif.poses.size) } else { none }
 }
 
 fn fitting_poses(design: Design, motif: Size) -> List<Bool> {
@@ -188,7 +201,23 @@ fn Layout.fits_tile(self, placement: Placement) -> Bool {
   @fitting[placement.motif][placement.pose]
 }
 
-// Places one of a motif's unplaced copies. Returns false if there's none left, or no room there.
+// Whether this is a rotation of a balanced motif that can take no more copies.
+pub fn Layout.is_full(self, motif: Size, pose: Size) -> Bool {
+  require motif < @design.motifs.size, pose < @design.motifs[motif].poses.size
+
+  @shares[motif] is some(shares) and shares.is_full(pose)
+}
+
+// The poses that a motif's next copy may take, in listed order.
+pub fn Layout.open_poses(self, motif: Size) -> List<Size> {
+  require motif < @design.motifs.size
+
+  poses: List<Size> = List.filled_by(@design.motifs[motif].poses.size, pose => pose)
+  poses.filter(pose => not @is_full(motif, pose))
+}
+
+// Places one of a motif's unplaced copies. Returns false if there's none left, the rotation is full
+// or there's no room there.
 pub fn Layout.place(
   edit self,
   motif: Size,
@@ -201,13 +230,17 @@ pub fn Layout.place(
 
   // No spot that has room is refused, so a gap of exactly the clearance is enough.
   spec wanted = Placement { motif, pose, at: (old @design).tile.wrap(at), is_pinned }
-  claim result == ((old @unplaced)[motif] > 0 and (old self).keeps_clear_of(wanted))
+  claim result
+    == ((old @unplaced)[motif] > 0
+      and not (old self).is_full(motif, pose)
+      and (old self).keeps_clear_of(wanted))
   claim if result { @placed == old @placed + [wanted] } else { identical(self, old self) }
 
   placement = Placement { motif, pose, at: @design.tile.wrap(at), is_pinned }
-  if @unplaced[motif] == 0 or not @has_room(placement) { return false }
+  if @unplaced[motif] == 0 or @is_full(motif, pose) or not @has_room(placement) { return false }
   @placed.push(placement)
   @unplaced[motif] -= 1
+  if edit @shares[motif] is some(shares) { shares.add(pose) }
   true
 }
 
@@ -219,6 +252,7 @@ pub fn Layout.lift(edit self, index: Size) -> Placement {
 
   lifted = @placed.swap_remove(index)
   @unplaced[lifted.motif] += 1
+  if edit @shares[lifted.motif] is some(shares) { shares.remove(lifted.pose) }
   lifted
 }
 

@@ -77,3 +77,14 @@ test "any places and lifts leave a layout that the model accepts" (seed: u32) {
 
   samples.expect_sound(layout)
 }
+
+test "a full rotation takes no copy, until one of its own is lifted" {
+  var layout = Layout(samples.balanced_squares(4, [0.0, 180.0]))
+  expect layout.place(0, 0, at_mm(10, 10)) and layout.place(0, 0, at_mm(30, 10))
+  expect not layout.place(0, 0, at_mm(50, 10)) and layout.open_poses(0) == [1]
+  expect layout.place(0, 1, at_mm(50, 10))
+  _ = layout.lift(2)
+  expect layout.open_poses(0) == [1]
+  _ = layout.lift(0)
+  expect layout.open_poses(0) == [0, 1] and layout.place(0, 0, at_mm(50, 10))
+}

@@ -115,8 +115,10 @@ fn settle(edit layout: Layout, lifted: Placement, spot: Point, reach: Int, edit 
   false
 }
 
+// The motif has a copy that's lifted or unplaced, so its rotations can't all be full.
 fn any_pose(layout: Layout, motif: Size, edit rng: Rng) -> Size {
-  rng.below(layout.design.motifs[motif].poses.size)
+  poses = layout.open_poses(motif)
+  poses[rng.below(poses.size)]
 }
 
 fn near(point: Point, reach: Int, edit rng: Rng) -> Point {

@@ -64,3 +64,25 @@ test "flaws among pins score as usual, and tries count though nothing can move" 
   expect outcome.tried == 50 and outcome.kept == 0
   expect outcome.survey.flaws == Survey.of(squares_at(:straight, centers)).flaws
 }
+
+test "repairs spread out a balanced huddle, and keep it balanced" {
+  var rng = random.new(each(0..3))
+  var layout = Layout(samples.balanced_squares(16, [0.0, 90.0, 180.0]))
+  for index, (x, y) in samples.grid() { expect layout.place(0, index % 3, at_mm(x / 2, y / 2)) }
+  start = Survey.of(layout)
+  end = improve(start, 500, edit rng).survey
+  expect end.score < start.score / 20 and samples.by_pose(end.layout).sorted() == [5, 5, 6]
+}
+
+test "an unplaced copy fills a gap in the rotation that lacks it" {
+  var rng = random.new(1), layout = Layout(samples.balanced_squares(16, [0.0, 180.0]))
+  for index, (x, y) in samples.grid() { expect layout.place(0, index % 2, at_mm(x, y)) }
+  _ = layout.lift(5)
+  expect samples.by_pose(improve(Survey.of(layout), 200, edit rng).survey.layout) == [8, 8]
+}
+
+test "repairs leave any balanced layout sound" (seed: u32) {
+  var rng = random.new(seed)
+  start = Survey.of(samples.strewn(samples.any_balanced_design(edit rng), edit rng))
+  samples.expect_sound(improve(start, 10, edit rng).survey.layout)
+}

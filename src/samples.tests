@@ -31,6 +31,22 @@ pub fn squares(repeat: Repeat, quantity: Size) -> Design {
   }
 }
 
+// The same squares, balanced among these rotations.
+pub fn balanced_squares(quantity: Size, rotations: [F64]) -> Design {
+  var design = squares(:straight, quantity)
+  upright = design.motifs[0].poses[0].outline
+  design.motifs[0] = Motif { ..motif_of("square", quantity, upright, rotations), is_balanced: true }
+  design
+}
+
+// How many placed copies of a motif have each of its poses.
+pub fn by_pose(layout: Layout, motif: Size = 0) -> List<Int> {
+  List.filled_by(
+    layout.design.motifs[motif].poses.size,
+    pose => layout.placed.count(each => each.motif == motif and each.pose == pose),
+  )
+}
+
 // The first `pins` of them are pinned.
 pub fn squares_at(repeat: Repeat, centers: [(Int, Int)], pins: Size = 0) -> Layout {
   var layout = Layout(squares(repeat, centers.size))
@@ -56,6 +72,13 @@ pub fn any_design(edit rng: Rng) -> Design {
   repeat: Repeat = if rng.chance(0.5) { :straight } else { :half_drop }
   tile = Tile { width: rng.between(15_000, 90_000), height: 2 * rng.between(7500, 45_000), repeat }
   Design { tile, clearance: rng.between(1, 5000), background: "#fff", motifs }
+}
+
+// The same, with most of its motifs balanced.
+pub fn any_balanced_design(edit rng: Rng) -> Design {
+  var design = any_design(edit rng)
+  for edit motif in design.motifs { motif.is_balanced = rng.chance(0.8) }
+  design
 }
 
 pub fn any_layout(edit rng: Rng) -> Layout { strewn(any_design(edit rng), edit rng) }
@@ -104,7 +127,7 @@ pub fn any_hollow_layout(edit rng: Rng) -> Layout {
   strewn(design, edit rng)
 }
 
-fn strewn(design: Design, edit rng: Rng) -> Layout {
+pub fn strewn(design: Design, edit rng: Rng) -> Layout {
   var layout = Layout(design)
   for _ in 0..40 {
     motif = rng.below(layout.design.motifs.size)
@@ -209,11 +232,17 @@ pub fn clash(design: Design, a: Placement, b: Placement) -> Bool {
     .any(theirs => model.distance_between(ours, theirs) < clearance)
 }
 
-// Tests the counts and the clearance by the model.
+// Tests the counts, the balance and the clearance by the model.
 pub fn expect_sound(layout: Layout) {
   for index, motif in layout.design.motifs {
     expect layout.placed.count(each => each.motif == index) + layout.unplaced[index]
       == motif.quantity
+
+    // The unplaced copies would be enough to bring every rotation within one of the fullest.
+    counts = by_pose(layout, index)
+    most = counts.max() else panic("it has no poses")
+    expect not motif.is_balanced
+      or counts.sum(count => max(most - 1 - count, 0)) <= layout.unplaced[index]
   }
 
   clearance = F64(layout.design.clearance)

@@ -57,8 +57,9 @@ fn take_free_room(edit layout: Layout, motif: Size, edit rng: Rng) -> Bool {
   tile = layout.design.tile
   spacing = (F64(tile.area()) / F64(layout.design.motifs[motif].quantity)).sqrt()
   twins = layout.placed.filter(each => each.motif == motif)
+  poses = layout.open_poses(motif)
   for misses in 0..max_misses {
-    spot = any_spot(layout.design, motif, edit rng)
+    spot = any_spot(tile, motif, poses, edit rng)
     distance = spacing * (1.0 - F64(misses) / F64(choosy_misses))
     is_spread = twins.all(twin => tile.shortest_step(spot.at, twin.at).length() >= distance)
     if is_spread and layout.place(motif, spot.pose, spot.at) { return true }
@@ -67,9 +68,9 @@ fn take_free_room(edit layout: Layout, motif: Size, edit rng: Rng) -> Bool {
   false
 }
 
-fn any_spot(design: Design, motif: Size, edit rng: Rng) -> Placement {
-  at = any_point(design.tile, edit rng)
-  Placement { motif, pose: rng.below(design.motifs[motif].poses.size), at }
+fn any_spot(tile: Tile, motif: Size, poses: [Size], edit rng: Rng) -> Placement {
+  at = any_point(tile, edit rng)
+  Placement { motif, pose: poses[rng.below(poses.size)], at }
 }
 
 fn gives_way(design: Design, placed: Placement, newcomer: Size) -> Bool {
@@ -82,10 +83,11 @@ fn least_crowded_spot(layout: Layout, motif: Size, edit rng: Rng) -> Placement? 
   design = layout.design
   if not layout.placed.any(each => gives_way(design, each, motif)) { return none }
 
+  poses = layout.open_poses(motif)
   var best: Placement? = none, least = F64.infinity()
   for tried in 0..max_misses {
     if best is not none and tried >= spots_compared { break }
-    spot = any_spot(design, motif, edit rng)
+    spot = any_spot(design.tile, motif, poses, edit rng)
     crowd = layout.obstacles(motif, spot.pose, spot.at) else continue
     if not crowd.all(each => gives_way(design, each, motif)) { continue }
     area = crowd.sum(each => F64(design.motifs[each.motif].area))

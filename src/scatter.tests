@@ -129,3 +129,41 @@ test "by the model, a copy is only disturbed if it's loose and a larger new one 
 
   expect gave_way >= 10
 }
+
+test "twelve balanced copies split evenly, and a thirteenth may go to any rotation" {
+  var takers = Set<Int>()
+  for seed in 0..40 {
+    var rng = random.new(seed)
+    expect samples.by_pose(toss(samples.balanced_squares(12, [0.0, 180.0]), edit rng)) == [6, 6]
+    counts =
+      samples.by_pose(toss(samples.balanced_squares(13, [0.0, 90.0, 180.0, 270.0]), edit rng))
+    expect counts.sorted() == [3, 3, 3, 4]
+    takers.add(counts.find(4) else panic("none has four"))
+  }
+
+  expect takers.size == 4
+}
+
+test "the share of a rotation that doesn't fit the tile stays unplaced" {
+  var rng = random.new(1), design = samples.balanced_squares(5, [45.0, 0.0])
+  design.tile = Tile { width: 200_000, height: 12_000, repeat: :straight }
+  layout = toss(design, edit rng)
+  expect samples.by_pose(layout) == [0, 3] and layout.unplaced == [2]
+}
+
+test "thirty copies in thirty rotations take one each" {
+  var rng = random.new(1)
+  layout = toss(samples.balanced_squares(30, List.filled_by(30, step => F64(step))), edit rng)
+  expect samples.by_pose(layout) == List.filled(30, 1)
+}
+
+test "copies that give way, and the one that they give way to, keep their balance" {
+  var design = samples.balanced_squares(16, [0.0, 180.0])
+  slab = samples.square("slab", 2, 30).poses[0].outline
+  design.motifs.push(samples.motif_of("slab", 2, slab, [0.0, 90.0]))
+  design.motifs[1].is_balanced = true
+  var layout = Layout(design)
+  for index, (x, y) in samples.grid() { expect layout.place(0, index % 2, samples.at_mm(x, y)) }
+  expect disturbed(edit layout, each(0..5)) > 0
+  expect samples.by_pose(layout, 0) == [8, 8] and samples.by_pose(layout, 1) == [1, 1]
+}
