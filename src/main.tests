@@ -478,3 +478,39 @@ test "whatever fails, a run leaves the layout that it goes on from whole, old or
     expect left == before or run.exit_code != 2
   })
 }
+
+// A 10 mm square. `balanced` is the field's JSON.
+fn block(name: Str, quantity: Int, rotations: Str, balanced: Str = "true") -> Text {
+  """
+    \{"name": "{name}", "quantity": {quantity}, "rotations": [{rotations}], "balanced": {balanced},
+      "points": [[0, 0], [10, 0], [10, 10], [0, 10]]}
+    """
+}
+
+// The tile has room for two blocks, side by side.
+fn strip_of(motifs: Str) -> Text {
+  design_of(22, 11, "straight", motifs).replace(`"width": 22`, `"width": 22.2`)
+}
+
+test "a balanced motif's rotations are counted under the table" with scenarios {
+  with_tool(() => {
+    write_file("design.json", strip_of(block("chip", 2, "0, 180")))
+    stdout = """
+      Motif  Requested  Placed  Unplaced
+      chip           2       2         0
+      Rotations of chip: 1 at 0, 1 at 180
+
+      {flawless("4.2", "24.1")}
+      """
+    expect run_command("design.json out") == CommandResult { exit_code: 0, stdout }
+  })
+}
+
+test "a design is refused if `balanced` isn't true or false" with scenarios {
+  with_tool(() => {
+    write_file("design.json", strip_of(block("chip", 2, "0, 180", `"yes"`)))
+    run = run_command("design.json out")
+    expect run.exit_code == 2 and run.stderr.contains("balanced")
+    expect read_file("out/tile.svg") is none
+  })
+}

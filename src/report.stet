@@ -24,7 +24,9 @@ pub fn summary(start: Survey, outcome: Outcome) -> Text {
     A hole is over {size(2 * gauge.hole_radius)} mm across. A lane is {size(gauge.lane_width)} mm wide and over {size(gauge.lane_length)} mm long.
 
     """
-  [counts(end.layout), scores(start, end), limits, remaining(end)].join("\n")
+  [counts(end.layout) + rotations(end.layout), scores(start, end), limits, remaining(end)].join(
+    "\n"
+  )
 }
 
 fn scores(start: Survey, end: Survey) -> Text {
@@ -57,6 +59,21 @@ fn counts(layout: Layout) -> Text {
   }
 
   unicode.format_table(rows, [:left, :right, :right, :right])
+}
+
+// Each balanced motif has a line.
+fn rotations(layout: Layout) -> Text {
+  var text = ""
+  for index, motif in layout.design.motifs {
+    shares = layout.shares[index] else continue
+    parts = List.filled_by(
+      motif.poses.size,
+      pose => "{shares.counts[pose]} at {motif.poses[pose].degrees}",
+    )
+    text += "Rotations of {motif.name}: {parts.join(", ")}\n"
+  }
+
+  text
 }
 
 // Places are in millimeters from the tile's top left corner.

@@ -80,3 +80,13 @@ test "each kind of flaw is counted before and after the repairs" {
   expect lines.has("Kept {outcome.kept} of 10 repairs tried.")
   expect summary(start, outcome).ends_with(remaining(end))
 }
+
+test "rotations are counted as the repairs left them" {
+  var rng = random.new(1), layout = Layout(samples.balanced_squares(16, [180.0, -22.5]))
+  for index, (x, y) in samples.grid()[1..] { expect layout.place(0, index % 2, at_mm(x, y)) }
+  expect rotations(layout) == "Rotations of square: 8 at 180, 7 at -22.5\n"
+
+  start = Survey.of(layout)
+  expect summary(start, repair.improve(start, 200, edit rng)).lines()[2]
+    == "Rotations of square: 8 at 180, 8 at -22.5"
+}
