@@ -12,7 +12,9 @@ const listed_flaws = 10
 // This comes before the summary, in a run that starts from a layout.
 pub fn opening(account: Account) -> Text {
   var text = "From the layout: {account.pinned} pinned, {account.loose} loose, {account.set_aside.size} set aside.\n"
-  for misfit in account.set_aside { text += "{misfit.describe()}\n" }
+  lines = account.set_aside.map(each => (each.number, each.describe()))
+    + account.turned.map(each => (each.number, each.describe()))
+  for (_, line) in lines.sorted() { text += "{line}\n" }
   text + "\n"
 }
 

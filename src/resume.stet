@@ -9,6 +9,7 @@ pub table Reason       | text: Str {
   not_in_design        | "not in the design"
   rotation_not_allowed | "rotation not allowed"
   over_quantity        | "over the quantity"
+  rotation_full        | "rotation is full"  // This is only for a pin, since a loose copy is turned.
   no_room              | "no room"
 }
 
@@ -17,8 +18,13 @@ pub data Misfit { number: Int, motif: Text, reason: Reason }
 
 pub fn Misfit.describe(self) -> Text { "Copy {@number} ({@motif}): {@reason.text}" }
 
+// A loose copy that stayed, but was turned because its own rotation was full.
+pub data Turn { number: Int, motif: Text, degrees: F64 }
+
+pub fn Turn.describe(self) -> Text { "Copy {@number} ({@motif}): turned to {@degrees}" }
+
 // What became of the file's copies. Those that were set aside are in file order.
-pub data Account { pinned: Int, loose: Int, set_aside: List<Misfit> }
+pub data Account { pinned: Int, loose: Int, set_aside: List<Misfit>, turned: List<Turn> = [] }
 
 // The placement is of the entry's motif, where the entry puts it, and turned as the entry turns it.
 spec fn is_as_given(design: Design, placement: Placement, entry: Entry) -> Bool {
@@ -44,10 +50,10 @@ pub fn fill_around(design: Design, entries: [Entry], edit rng: Rng) -> (Layout, 
   var layout = with_pins(design, entries)
   pinned = layout.placed.size
 
-  var stayed = List<(Size, Placement)>(), set_aside = List<Misfit>()
+  var stayed = List<(Size, Placement, Bool)>(), set_aside = List<Misfit>()
   for index in loose_by_size(design, entries) {
     match admit(edit layout, entries[index]) {
-      :stays(placement) => stayed.push((index, placement))
+      :stays(placement, is_turned) => stayed.push((index, placement, is_turned))
       :cannot_stay(reason) => set_aside.push(misfit(entries, index, reason))
     }
   }
@@ -55,17 +61,21 @@ pub fn fill_around(design: Design, entries: [Entry], edit rng: Rng) -> (Layout, 
   scatter.fill(edit layout, edit rng)
 
   // A copy that gave way can't have landed where it was, since a larger one is there now.
-  var loose = 0
-  for (index, placement) in stayed {
+  var loose = 0, turned = List<Turn>()
+  for (index, placement, is_turned) in stayed {
     if layout.placed.has(placement) {
       loose += 1
+      if is_turned {
+        degrees = design.motifs[placement.motif].poses[placement.pose].degrees
+        turned.push(Turn { number: index + 1, motif: entries[index].motif, degrees })
+      }
     } else {
       set_aside.push(misfit(entries, index, :no_room))
     }
   }
 
   set_aside.sort_by(each => each.number)
-  (layout, Account { pinned, loose, set_aside })
+  (layout, Account { pinned, loose, set_aside, turned })
 }
 
 fn with_pins(design: Design, entries: [Entry]) -> Layout {
@@ -104,21 +114,30 @@ fn misfit(entries: [Entry], index: Size, reason: Reason) -> Misfit {
   Misfit { number: index + 1, motif: entries[index].motif, reason }
 }
 
-type Verdict = stays(Placement) | cannot_stay(Reason)
+type Verdict = stays(Placement, is_turned: Bool) | cannot_stay(Reason)
 
-// Places a copy just as it's given, or else gives the first reason why it can't stay.
+// Places a copy just as it's given, or turned if it's loose and its rotation is full. Or else it
+// gives the first reason why the copy can't stay.
 fn admit(edit layout: Layout, entry: Entry) -> Verdict {
   claim identical(layout.design, (old layout).design)
   claim match result {
-    :stays(placement) => is_as_given(layout.design, placement, entry)
-      and layout.placed == (old layout).placed + [placement]
+    :stays(placement, is_turned) => (if is_turned {
+      not entry.pinned
+    } else {
+      is_as_given(layout.design, placement, entry)
+    }) and layout.placed == (old layout).placed + [placement]
     :cannot_stay(_) => identical(layout, old layout)
   }
 
   motif = layout.design.motif_named(entry.motif) else return :cannot_stay(:not_in_design)
-  pose = layout.design.motifs[motif].pose_at(entry.rotation)
+  given = layout.design.motifs[motif].pose_at(entry.rotation)
     else return :cannot_stay(:rotation_not_allowed)
   if layout.unplaced[motif] == 0 { return :cannot_stay(:over_quantity) }
+
+  // The motif has a copy that's unplaced, so its rotations can't all be full.
+  is_full = layout.is_full(motif, given)
+  if is_full and entry.pinned { return :cannot_stay(:rotation_full) }
+  pose = if is_full { layout.open_poses(motif)[0] } else { given }
   if not layout.place(motif, pose, entry.center(), entry.pinned) { return :cannot_stay(:no_room) }
-  :stays(layout.placed[layout.placed.size - 1])
+  :stays(layout.placed[layout.placed.size - 1], is_turned: is_full)
 }

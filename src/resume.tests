@@ -122,3 +122,72 @@ test "copies that give way are set aside in file order, and tossed afresh" {
   expect set_aside(design, entries)
     == ["Copy 1 (square): no room", "Copy 2 (fern): not in the design"]
 }
+
+test "a loose copy is turned about its center, and a pin has first call on its rotation" {
+  entries: List<Entry> = [loose("square", 10.0, 10.5, 90.0), pinned("square", 50.0, 50.0, 90.0)]
+  (layout, account) = resumed(samples.balanced_squares(3, [180.0, 90.0, 0.0]), entries)
+  turn = Turn { number: 1, motif: "square", degrees: 180.0 }
+  expect account == Account { pinned: 1, loose: 1, set_aside: [], turned: [turn] }
+  expect layout.placed[..2] == [
+    Placement { motif: 0, pose: 1, at: at_mm(50, 50), is_pinned: true },
+    Placement { motif: 0, pose: 0, at: Point(10_000, 10_500) },
+  ]
+}
+
+test "a copy with no room in the first open rotation is set aside, and takes no share" {
+  entries: List<Entry> = [
+    loose("square", 10.0, 10.0),
+    loose("square", 22.0, 10.0),
+    loose("square", 50.0, 50.0),
+  ]
+  (_, account) = resumed(samples.balanced_squares(3, [0.0, 45.0, 180.0]), entries)
+  expect account.set_aside == [Misfit { number: 2, motif: "square", reason: :no_room }]
+  expect account.turned == [Turn { number: 3, motif: "square", degrees: 45.0 }]
+}
+
+test "a turned copy that gives way is only reported as set aside" {
+  var design = samples.balanced_squares(3, [0.0, 90.0, 180.0])
+  design.motifs.push(samples.square("slab", 1, 70))
+  entries: List<Entry> = [
+    loose("square", 50.0, 50.0),
+    pinned("square", 0.0, 0.0),
+    pinned("square", 25.0, 25.0, 180.0),
+  ]
+  (layout, account) = resumed(design, entries)
+  gone = Misfit { number: 1, motif: "square", reason: :no_room }
+  expect account == Account { pinned: 2, loose: 0, set_aside: [gone], turned: [] }
+  expect samples.by_pose(layout) == [1, 1, 1]
+}
+
+test "any print can be balanced, and what stays keeps its center" (seed: u32) {
+  var rng = random.new(seed)
+  saved = samples.any_layout(edit rng)
+  var design = copy saved.design
+  for edit motif in design.motifs { motif.is_balanced = true }
+
+  entries = layout_file.parse(layout_file.text(saved))
+  (layout, account) = resumed(design, entries)
+  samples.expect_sound(layout)
+  expect account.loose + account.set_aside.size == entries.size
+  for index, entry in entries {
+    turn = account.turned.first_where(each => each.number == index + 1)
+    if account.set_aside.any(each => each.number == index + 1) {
+      expect turn is none
+      continue
+    }
+
+    kept = layout.placed.first_where(each => each.at == entry.center()) else panic("it moved")
+    expect design.motifs[kept.motif].poses[kept.pose].degrees == (turn?.degrees else entry.rotation)
+    expect turn?.degrees != entry.rotation
+  }
+}
+
+test "a balanced run's own layout gives the same print, with nothing turned" (seed: u32) {
+  var rng = random.new(seed)
+  rotations = List.filled_by(rng.between(1, 5), step => 72.0 * F64(step))
+  design = samples.balanced_squares(rng.between(0, 14), rotations)
+  repaired = repair.improve(Survey.of(scatter.toss(design, edit rng)), 5, edit rng).survey.layout
+  (layout, account) = resumed(design, layout_file.parse(layout_file.text(repaired)))
+  expect Set.of(layout.placed) == Set.of(repaired.placed)
+  expect account == Account { pinned: 0, loose: design.motifs[0].quantity, set_aside: [] }
+}
