@@ -142,6 +142,18 @@ fn even_length(millimeters: F64) -> Int { 2 * length(millimeters / 2.0) }
 
 // In a balanced motif, rotations that are whole turns apart count as one, the first that's listed.
 fn MotifEntry.angles(self) -> List<Degrees> {
+  claim @balanced or identical(result, @rotations)
+  claim every angle in result {
+    any listed in @rotations { identical(angle, listed) }
+  }
+
+  claim every listed in @rotations {
+    any angle in result { identical(angle, listed) or is_same_rotation(angle, listed) }
+  }
+
+  claim not @balanced
+    or every j in 0..result.size, i in 0..j { not is_same_rotation(result[i], result[j]) }
+
   if not @balanced { return @rotations }
   var distinct = List<Degrees>()
   for degrees in @rotations {

@@ -27,6 +27,17 @@ pub type Layout {
   claim every index, motif in @design.motifs {
     @placed.count(each => each.motif == index) + @unplaced[index] == motif.quantity
   }
+  claim @shares.size == @design.motifs.size
+  claim every index, motif in @design.motifs {
+    match @shares[index] {
+      none => not motif.is_balanced
+      some(held) => motif.is_balanced
+        and held.quantity == motif.quantity
+        and held.counts.size == motif.poses.size
+        and held.counts.sum() + @unplaced[index] == motif.quantity
+        and every pose, count in held.counts { count == copies_in(@placed, index, pose) }
+    }
+  }
   claim every each in @placed { is_allowed(@design, each) }
   // Motifs keep their clearance from their own repeats, and from every repeat of each other.
   claim every each in @placed { clears_repeats(@design, each, each, true) }
@@ -34,6 +45,26 @@ pub type Layout {
     clears_repeats(@design, @placed[i], @placed[j], false)
       or clears_repeats(@design, @placed[j], @placed[i], false)
   }
+
+spec fn copies_in(placed: [Placement], motif: Int, pose: Int) -> Int {
+  placed.count(each => each.motif == motif and each.pose == pose)
+}
+
+// In any layout, when all of a balanced motif's copies are placed, no rotation has two more of them
+// than another.
+pub proof fn is_balanced_when_placed(layout: Layout, index: Size) {
+  require index < layout.design.motifs.size
+
+  spec motif = layout.design.motifs[index]
+  claim if motif.is_balanced
+      and layout.placed.count(each => each.motif == index) == motif.quantity {
+    every a in 0..motif.poses.size, b in 0..motif.poses.size {
+      copies_in(layout.placed, index, a) < copies_in(layout.placed, index, b) + 2
+    }
+  }
+
+  if layout.shares[index] is some(held) { shares.ends_even(held) }
+}
 
 // It has one of its motif's rotations, and its center is in the tile.
 spec fn is_allowed(design: Design, placement: Placement) -> Bool {
@@ -90,11 +121,10 @@ pub fn Layout.new(take design: Design) -> Layout {
   claim identical(result.design, old design) and result.placed.is_empty()
 
   fitting = List.filled_by(design.motifs.size, motif => fitting_poses(design, motif))
-  shares = design.motifs.map(motif => empty_shares(motif))
   Layout {
     unplaced: design.motifs.map(motif => motif.quantity),
     placed: [],
-    shares,
+    shares: design.motifs.map(motif => empty_shares(motif)),
     fitting,
     design,
   }
@@ -204,13 +234,22 @@ fn Layout.fits_tile(self, placement: Placement) -> Bool {
 // Whether this is a rotation of a balanced motif that can take no more copies.
 pub fn Layout.is_full(self, motif: Size, pose: Size) -> Bool {
   require motif < @design.motifs.size, pose < @design.motifs[motif].poses.size
+  claim if result { @design.motifs[motif].is_balanced }
 
-  @shares[motif] is some(shares) and shares.is_full(pose)
+  @shares[motif] is some(held) and held.is_full(pose)
 }
 
 // The poses that a motif's next copy may take, in listed order.
 pub fn Layout.open_poses(self, motif: Size) -> List<Size> {
   require motif < @design.motifs.size
+  claim every pose in 0..@design.motifs[motif].poses.size {
+    result.has(pose) == not @is_full(motif, pose)
+  }
+
+  // A copy is never left without a rotation to take.
+  claim if @unplaced[motif] > 0 { not result.is_empty() } by {
+    if @shares[motif] is some(held) { shares.stays_open(held) }
+  }
 
   poses: List<Size> = List.filled_by(@design.motifs[motif].poses.size, pose => pose)
   poses.filter(pose => not @is_full(motif, pose))
@@ -240,7 +279,7 @@ pub fn Layout.place(
   if @unplaced[motif] == 0 or @is_full(motif, pose) or not @has_room(placement) { return false }
   @placed.push(placement)
   @unplaced[motif] -= 1
-  if edit @shares[motif] is some(shares) { shares.add(pose) }
+  if edit @shares[motif] is some(held) { held.add(pose) }
   true
 }
 
@@ -252,7 +291,7 @@ pub fn Layout.lift(edit self, index: Size) -> Placement {
 
   lifted = @placed.swap_remove(index)
   @unplaced[lifted.motif] += 1
-  if edit @shares[lifted.motif] is some(shares) { shares.remove(lifted.pose) }
+  if edit @shares[lifted.motif] is some(held) { held.remove(lifted.pose) }
   lifted
 }
 
