@@ -246,6 +246,8 @@ pub fn Layout.open_poses(self, motif: Size) -> List<Size> {
     result.has(pose) == not @is_full(motif, pose)
   }
 
+  claim every j in 0..result.size, i in 0..j { result[i] < result[j] }
+
   // A copy is never left without a rotation to take.
   claim if @unplaced[motif] > 0 { not result.is_empty() } by {
     if @shares[motif] is some(held) { shares.stays_open(held) }

@@ -35,6 +35,19 @@ spec fn is_as_given(design: Design, placement: Placement, entry: Entry) -> Bool 
     and placement.is_pinned == entry.pinned
 }
 
+// The entry is loose and its rotation is full. The placement differs from it only in its pose,
+// before which every one is full.
+spec fn is_rightly_turned(layout: Layout, placement: Placement, entry: Entry) -> Bool {
+  motif = placement.motif
+  not entry.pinned
+    and motif < layout.design.motifs.size
+    and placement.pose < layout.design.motifs[motif].poses.size
+    and layout.design.motifs[motif].pose_at(entry.rotation) is some(given)
+    and is_as_given(layout.design, Placement { ..placement, pose: given }, entry)
+    and layout.is_full(motif, given)
+    and every earlier in 0..placement.pose { layout.is_full(motif, earlier) }
+}
+
 pub spec fn honors_pins(layout: Layout, entries: [Entry]) -> Bool {
   every entry in entries {
     not entry.pinned or any each in layout.placed { is_as_given(layout.design, each, entry) }
@@ -121,11 +134,9 @@ type Verdict = stays(Placement, is_turned: Bool) | cannot_stay(Reason)
 fn admit(edit layout: Layout, entry: Entry) -> Verdict {
   claim identical(layout.design, (old layout).design)
   claim match result {
-    :stays(placement, is_turned) => (if is_turned {
-      not entry.pinned
-    } else {
-      is_as_given(layout.design, placement, entry)
-    }) and layout.placed == (old layout).placed + [placement]
+    :stays(placement, is_turned) => layout.placed == (old layout).placed + [placement]
+      and (is_turned or is_as_given(layout.design, placement, entry))
+      and (not is_turned or is_rightly_turned(old layout, placement, entry))
     :cannot_stay(_) => identical(layout, old layout)
   }
 
