@@ -65,8 +65,6 @@ pub proof fn stays_open(shares: Shares) {
   claim if shares.counts.sum() < shares.quantity {
     any rotation in 0..shares.counts.size { not shares.is_full(rotation) }
   }
-
-  total_by_shares(shares.counts, shares.share)
 }
 
 // The total is a share each, and one for each that's over, less whatever any rotation is short.
