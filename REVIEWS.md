@@ -64,3 +64,65 @@ Each of these was seen, and each is allowed by a ticket, README.md or NOTES.md.
    straight tile, every position gives the same bolt. Yet four repairs were kept, the score fell
    from 1484 to 729, and two of the four lanes lost their marks. README.md gives this as a limit of
    the measuring grid.
+
+## 2027-01-07, a second review, at 55db297
+
+Two more bugs were found, both minor. No run panicked or marked a gap that wasn't empty.
+
+### What was tried
+- Large motifs on dotted grounds, thin stems, inch sizes at exactly the clearance, 400 different
+  motifs, and 30 mm borders both ways. A thousand copies took up to 90 s, and tossing 10,000 took 67 s.
+- 600 drawn designs of spirals, hooks and stems, some longer than their tile. A separate script found
+  5,525 of the preview's holes and lanes empty, and no wide disc of the raw tosses unmarked.
+- Previews in Chromium, with up to 30 repeats or 5,000 dots.
+- Options in other orders and forms, odd folder names, byte-order marks, CRLF, a repeated or null
+  `pinned`, and names with joiners, emoji and markup.
+
+### Bugs
+**1. The clearance around a large motif is reported as lanes.** Run `tmp/main design.json out` on:
+
+    {"tile": {"width": 150, "height": 150, "repeat": "half-drop"}, "clearance": 5,
+     "motifs": [{"name": "block", "quantity": 1, "points": [[0, 0], [80, 0], [80, 80], [0, 80]]},
+                {"name": "dot", "quantity": 200, "points": [[0, 0], [1, 0], [1, 1], [0, 1]]}]}
+
+- **Right answer:** no lanes along the block. The design asks for 5 mm of bare ground there, so every
+  print of it has that margin, however even. Rule 7 in NOTES.md says that an even print's ordinary
+  gaps aren't flaws, whatever its mix of sizes.
+- **What it did:** it set a lane's width at 3.9 mm, and ended with a blue band along three of the
+  block's sides, as in `170  88.6 mm lane, horizontal, from (61.2, 120.4)`. None reaches more than
+  5 mm out from its side. They make 496 of the score of 500, where 100 is "easy to see", and
+  `--tries 100000` leaves all three. Seed 3 marks four sides and seed 2 none, with the same margin.
+
+**2. A gap of exactly the clearance is refused beside a square that's turned by 180.** These are
+⅜ inch squares, ⅛ inch apart. This is design.json:
+
+    {"tile": {"width": 25.4, "height": 12.7, "repeat": "straight"}, "clearance": 3.175,
+     "motifs": [{"name": "chip", "quantity": 2, "rotations": [0, 180],
+                 "points": [[0, 0], [9.525, 0], [9.525, 9.525], [0, 9.525]]}]}
+
+Run `tmp/main design.json out --from mine.json --tries 0`, where this is mine.json:
+
+    {"copies": [{"motif": "chip", "x": 6.35, "y": 6.35, "pinned": true},
+                {"motif": "chip", "x": 19.05, "y": 6.35, "rotation": 180, "pinned": true}]}
+
+- **Right answer:** both pins stay. Every gap is 12.7 − 9.525 = 3.175 mm, and NOTES.md says that a
+  gap of exactly the clearance is enough. Each length given is in whole micrometers, and a square
+  that's turned by 180 about its center covers the same ground.
+- **What it did:** it exited with 2 and `Copy 2 (chip): no room`. With rotation 0, both stay.
+- It costs copies when a saved print is balanced. Of 16 such squares, loose and upright in a grid on a
+  50.8 mm tile, four are set aside and stay unplaced, which leaves `4 at 0, 8 at 180`. With 9.526 mm
+  squares and a clearance of 3.174, all 16 stay. README.md does say that clearance is measured between
+  corners that are rounded to micrometers, and the error is only one of those.
+
+### For the owner to decide
+Both were seen, and NOTES.md allows both.
+
+1. **Repairs can barely move large flowers on a fine ground.** Toss the dotted-ground ticket's four
+   80 mm roses with a thousand 2 mm square dots, and `--seed 2`. The report ends with
+   `16465  clump of 3 × rose`, in a score of 16516, and no rose has moved 3 mm. A repair may push only
+   three copies aside. The same four positions with no dots aren't a clump at all, and with that
+   ticket's 200 dots the clump is repaired. Should a flower push more dots aside?
+2. **Long, thin motifs are tossed late, and get left out.** Size goes by area. Put four 150 × 1 mm
+   stems, at every 15°, with sixty 13 mm squares on a 200 mm straight tile, at a clearance of 3. With
+   seeds 1 to 3, three or four stems stay unplaced. Widen the stems to 1.2 mm, and everything is
+   placed. Should the motifs that are hardest to fit go first?
