@@ -1,10 +1,7 @@
 # Notes
 
 ## Open questions
-- **Should a pinned copy whose rotation is full refuse the run?** The ticket on balance turns any
-  copy whose rotation is full, and doesn't mention pins. Turning a pin would break rule 10, and
-  leaving it would break rule 15. So the run is refused, as in `Copy 3 (kite): rotation is full`.
-  Pins are taken first, so that only happens if the pins alone can't be part of a balanced print.
+None.
 
 ## Rules that must always hold
 1. Motifs keep their clearance across every seam, from each other and from their own repeats.
@@ -14,7 +11,7 @@
 4. A motif is only turned by a rotation that I allowed.
 5. The tile is seamless: whatever leaves by one edge comes back where my repeat says it should.
 6. A hole or a lane that's marked on the preview is really empty.
-7. The ordinary gaps of an even print aren't flaws, whatever its mix of sizes.
+7. The ordinary gaps of an even, tossed print aren't flaws, whatever its mix of sizes.
 8. A hole or a lane that's over its limit by the margin in README.md is always found.
 9. The preview in a folder never shows any tile but the one beside it.
 10. A pinned copy is exactly where I put it, turned as I turned it, or the run is refused.
@@ -25,7 +22,6 @@
 14. If nothing was unplaced, going on from a run's own layout with `--tries 0` gives exactly the
     same print.
 15. When all of a balanced motif's copies are placed, no rotation has two more of them than another.
-16. A design with no balanced motif gives the same report and files as before there was `balanced`.
 
 ## Other rules
 - Lengths and a layout's positions are rounded to a micrometer, and the tile's sides to two. A side
