@@ -650,3 +650,36 @@ test "a pin is never turned, so one whose rotation is full refuses the run" with
     expect files_in("out") == before
   })
 }
+
+test "a run without --from is refused if its folder has pins, and says how to go on"
+    with scenarios {
+  with_tool(() => {
+    write_file("design.json", design_of(22, 22, "straight", block("chip", 4, "0", "false")))
+    pinned = """
+      \{"copies": [
+        \{"motif": "chip", "x": 5, "y": 5, "rotation": 0, "pinned": false},
+        \{"motif": "chip", "x": 16, "y": 5, "rotation": 0, "pinned": true},
+        \{"motif": "chip", "x": 5, "y": 16, "rotation": 0, "pinned": false},
+        \{"motif": "chip", "x": 16, "y": 16, "rotation": 0, "pinned": false}
+      ]}
+      """
+    write_file("out/layout.json", pinned)
+    expect run_command("design.json out --seed 2") == CommandResult {
+      exit_code: 2,
+      stderr: "toss: out/layout.json has pinned copies. To go on from it, add --from out/layout.json\n",
+    }
+
+    expect saved("out/layout.json") == pinned
+    expect read_file("out/tile.svg") is none and read_file("out/preview.svg") is none
+    stdout = """
+      From the layout: 1 pinned, 3 loose, 0 set aside.
+
+      Motif  Requested  Placed  Unplaced
+      chip           4       4         0
+
+      {flawless("4.1", "23.9")}
+      """
+    expect run_command("design.json out --from out/layout.json")
+      == CommandResult { exit_code: 0, stdout }
+  })
+}
