@@ -22,6 +22,7 @@ None.
 14. If nothing was unplaced, going on from a run's own layout with `--tries 0` gives exactly the
     same print.
 15. When all of a balanced motif's copies are placed, no rotation has two more of them than another.
+16. A run without `--from` never replaces a valid layout that had pins when the run began.
 
 ## Other rules
 - Lengths and a layout's positions are rounded to a micrometer, and the tile's sides to two. A side

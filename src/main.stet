@@ -49,6 +49,15 @@ fn run(options: Options) {
       or (last layout_file.parse returned entries and resume.honors_pins(layout, entries))
   }
 
+  // Without --from, nothing is saved until layout.json is seen to be no file, to be invalid or to
+  // have no pins.
+  claim before io.save(_, _, _) {
+    options.from is not none
+      or (last io.stat returned found and found?.kind != :file)
+      or layout_file.parse failed
+      or (last layout_file.parse returned entries and not entries.any(entry => entry.pinned))
+  }
+
   claim before layout_file.text(layout) {
     last repair.improve returned outcome and identical(layout, outcome.survey.layout)
   }

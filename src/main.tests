@@ -683,3 +683,67 @@ test "a run without --from is refused if its folder has pins, and says how to go
       == CommandResult { exit_code: 0, stdout }
   })
 }
+
+// A pin counts whether or not it suits this design.
+test "a run without --from keeps any valid layout that has a pin, and replaces any other file" (
+  seed: u32,
+) with scenarios {
+  var rng = random.new(seed), copies = List<Text>(), has_pin = false
+  for _ in 0..rng.between(0, 4) {
+    (field, is_pinned) =
+      [("", false), (`, "pinned": false`, false), (`, "pinned": true`, true)][rng.below(3)]
+    name = ["chip", "fern", "pinned"][rng.below(3)]
+    copies.push("\{\"motif\": \"{name}\", \"x\": {rng.between(-20, 20)}, \"y\": 5{field}}")
+    has_pin = has_pin or is_pinned
+  }
+
+  whole = "\{\"copies\": [{copies.join(", ")}]}"
+  is_valid = rng.chance(0.7)
+  text: Text = if is_valid { whole } else { whole[..rng.below(whole.size)] }
+  with_tool(() => {
+    write_file("design.json", lone_chip.replace("OTHERS", ""))
+    write_file("out/layout.json", text)
+    run = run_command("design.json out")
+    if is_valid and has_pin {
+      expect run.exit_code == 2 and saved("out/layout.json") == text
+    } else {
+      expect run.exit_code == 0 and run_command("design.json new").exit_code == 0
+      expect files_in("out") == files_in("new")
+    }
+  })
+}
+
+// Leaves a print that has a pin in out/.
+fn save_pinned_print() {
+  write_layout([`{"motif": "dart", "x": 50, "y": 40, "pinned": true}`])
+  expect run_command("design.json out --from mine.json --tries 0").exit_code == 0
+}
+
+test "whatever fails, a run without --from changes no file beside a pin" with scenarios {
+  with_tool(() => {
+    save_pinned_print()
+    before = files_in("out")
+    run = simulate(() => run_command("design.json out --tries 0"))
+    expect run.exit_code != 0 and files_in("out") == before
+  })
+}
+
+test "a run without --from doesn't drop the pins that another run is going on from" with scenarios {
+  with_tool(() => {
+    save_pinned_print()
+    check_concurrent(
+      "design.json out --from out/layout.json --tries 20",
+      "design.json out --tries 0",
+    )
+    expect saved("out/layout.json").contains(`"pinned": true`)
+  })
+}
+
+test "a run with --from replaces the folder's pins with its own layout's" with scenarios {
+  with_tool(() => {
+    save_pinned_print()
+    write_layout([])
+    expect run_command("design.json out --from mine.json --tries 0").exit_code == 0
+    expect not saved("out/layout.json").contains(`"pinned": true`)
+  })
+}
