@@ -56,6 +56,8 @@ None.
 - A design with an unknown field, or two motifs of one name, is refused.
 - A run is refused if it would save over the design, or save a picture over the layout that it
   starts from.
+- A run without `--from` is refused for a pin even if the pin doesn't suit the design. If its
+  folder's layout.json can't be read, it exits with 3 and changes no file.
 - A layout's rotation is the allowed one that it equals, or else the first that's whole turns from
   it. The new layout.json writes it as the design does.
 - A loose copy gives way only to a motif of greater area. Of the spots that are tried for the larger

@@ -51,7 +51,8 @@ fn run(options: Options) {
 
   // Without --from, nothing is saved until layout.json is seen to be no file, to be invalid or to
   // have no pins.
-  claim before io.save(_, _, _) {
+  claim never uses io.save except [save]
+  claim before save(_, _, _, _, _) {
     options.from is not none
       or (last io.stat returned found and found?.kind != :file)
       or layout_file.parse failed
@@ -77,6 +78,7 @@ fn run(options: Options) {
     fail Failure.bad_input("{options.design.text()}: {e.message}")
   }
 
+  if options.from is none { refuse_if_pinned(options.folder.path()) }
   early_lock = lock_own_layout(options)
   var rng = random.new(options.seed)
   (filled, opening) = first_layout(options, wanted, edit rng)
@@ -93,6 +95,19 @@ fn run(options: Options) {
     io.write_stdout(opening + report.summary(start, outcome))
   } catch io.Error(e) {
     fail Failure.write_failed("{e}")
+  }
+}
+
+// A layout.json that can't be read may have pins, so that stops the run too.
+fn refuse_if_pinned(folder: Path) {
+  path: Path = "{folder}/layout.json"
+  found = io.stat(path) catch e { fail Failure.write_failed("{e}") }
+  if found?.kind != :file { return }
+  source = io.read(path) catch e { fail Failure.write_failed("{e}") }
+  entries = layout_file.parse(source) catch InvalidLayout(_) { return }
+  if entries.any(entry => entry.pinned) {
+    name = path.display()
+    fail Failure.bad_input("{name} has pinned copies. To go on from it, add --from {name}")
   }
 }
 

@@ -728,6 +728,18 @@ test "whatever fails, a run without --from changes no file beside a pin" with sc
   })
 }
 
+test "a layout.json that can't be read may have pins, so a run without --from changes no file"
+    with scenarios {
+  with_tool(() => {
+    save_pinned_print()
+    before = files_in("out")
+    main_host().edit_disk(disk => { disk.denied = ["out/layout.json"] })
+    expect run_command("design.json out --tries 0").exit_code == 3
+    main_host().edit_disk(disk => { disk.denied = [] })
+    expect files_in("out") == before
+  })
+}
+
 test "a run without --from doesn't drop the pins that another run is going on from" with scenarios {
   with_tool(() => {
     save_pinned_print()
