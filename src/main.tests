@@ -533,8 +533,8 @@ test "a saved print is balanced by turning copies, and then stays as it is" with
       """
     stdout = """
       From the layout: 0 pinned, 4 loose, 0 set aside.
+      Copy 2 (chip): turned to 180
       Copy 3 (chip): turned to 180
-      Copy 4 (chip): turned to 180
 
       {rest}
       """
@@ -543,9 +543,9 @@ test "a saved print is balanced by turning copies, and then stays as it is" with
     expect first.layout == """
       \{"copies": [
         \{"motif": "chip", "x": 5, "y": 5, "rotation": 0, "pinned": false},
-        \{"motif": "chip", "x": 16, "y": 5, "rotation": 0, "pinned": false},
+        \{"motif": "chip", "x": 16, "y": 5, "rotation": 180, "pinned": false},
         \{"motif": "chip", "x": 5, "y": 16, "rotation": 180, "pinned": false},
-        \{"motif": "chip", "x": 16, "y": 16, "rotation": 180, "pinned": false}
+        \{"motif": "chip", "x": 16, "y": 16, "rotation": 0, "pinned": false}
       ]}
 
       """
@@ -757,5 +757,57 @@ test "a run with --from replaces the folder's pins with its own layout's" with s
     write_layout([])
     expect run_command("design.json out --from mine.json --tries 0").exit_code == 0
     expect not saved("out/layout.json").contains(`"pinned": true`)
+  })
+}
+
+test "the copies that are turned in a half-drop are the last, by distance across the seams"
+    with scenarios {
+  with_tool(() => {
+    write_file("design.json", design_of(22, 22, "half-drop", block("chip", 4, "0, 180")))
+    write_layout([
+      `{"motif": "chip", "x": 5, "y": 5}`,
+      `{"motif": "chip", "x": 5, "y": 16}`,
+      `{"motif": "chip", "x": 16, "y": 10.5}`,
+      `{"motif": "chip", "x": 16, "y": 21.5}`,
+    ])
+    stdout = """
+      From the layout: 0 pinned, 4 loose, 0 set aside.
+      Copy 2 (chip): turned to 180
+      Copy 4 (chip): turned to 180
+
+      Motif  Requested  Placed  Unplaced
+      chip           4       4         0
+      Rotations of chip: 2 at 0, 2 at 180
+
+      {flawless("4.1", "23.9")}
+      """
+    expect run_command("design.json out --from mine.json --tries 0")
+      == CommandResult { exit_code: 0, stdout }
+  })
+}
+
+test "a pin doesn't count in how far apart the loose copies are" with scenarios {
+  with_tool(() => {
+    write_file("design.json", design_of(22, 22, "straight", block("chip", 4, "0, 90, 180, 270")))
+    write_layout([
+      `{"motif": "chip", "x": 5, "y": 5}`,
+      `{"motif": "chip", "x": 16, "y": 5, "pinned": true}`,
+      `{"motif": "chip", "x": 5, "y": 16}`,
+      `{"motif": "chip", "x": 16, "y": 16}`,
+    ])
+    stdout = """
+      From the layout: 1 pinned, 3 loose, 0 set aside.
+      Copy 1 (chip): turned to 90
+      Copy 3 (chip): turned to 270
+      Copy 4 (chip): turned to 180
+
+      Motif  Requested  Placed  Unplaced
+      chip           4       4         0
+      Rotations of chip: 1 at 0, 1 at 90, 1 at 180, 1 at 270
+
+      {flawless("4.1", "23.9")}
+      """
+    expect run_command("design.json out --from mine.json --tries 0")
+      == CommandResult { exit_code: 0, stdout }
   })
 }
