@@ -70,5 +70,7 @@ None.
   only partly placed may still lean one way, up to its shares.
 - A repair lifts its copies before it puts them back, so twins may trade rotations, and a left-over
   copy may go to another rotation.
+- Every loose copy of a balanced motif counts in the order of taking, even one that's then set
+  aside. So if there are too many, those that are last in that order are `over the quantity`.
 - A copy is only turned to the first rotation that isn't full. If it has no room so turned, or later
   gives way, it's set aside, and its one line says `no room`.

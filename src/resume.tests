@@ -136,7 +136,7 @@ test "a loose copy is turned about its center, and a pin has first call on its r
 
 test "a copy with no room in the first open rotation is set aside, and takes no share" {
   entries: List<Entry> = [
-    loose("square", 10.0, 10.0),
+    pinned("square", 10.0, 10.0),
     loose("square", 22.0, 10.0),
     loose("square", 50.0, 50.0),
   ]
@@ -234,9 +234,9 @@ test "a balanced motif's loose copies trade places in the order, each the farthe
     pinned: rng.chance(0.2),
   })
 
-  plain = loose_by_size(design, entries)
+  plain = loose_in_order(design, entries)
   for edit motif in design.motifs { motif.is_balanced = rng.chance(0.7) }
-  order = loose_by_size(design, entries)
+  order = loose_in_order(design, entries)
   expect order.sorted() == plain.sorted()
   for place, index in order {
     name = entries[index].motif
