@@ -811,3 +811,28 @@ test "a pin doesn't count in how far apart the loose copies are" with scenarios 
       == CommandResult { exit_code: 0, stdout }
   })
 }
+
+test "squares that are exactly the clearance apart stay however they're turned, and no closer"
+    with scenarios {
+  (x, exit_code, stderr) =
+    each(("31.75", 0, ""), ("31.749", 2, "toss: mine.json: Copy 3 (chip): no room\n"))
+  with_tool(() => {
+    write_file(
+      "design.json",
+      """
+        \{"tile": \{"width": 50.8, "height": 12.7, "repeat": "straight"}, "clearance": 3.175, "motifs": [
+          \{"name": "chip", "quantity": 4, "rotations": [0, 90, 180, 270],
+            "points": [[0, 0], [9.525, 0], [9.525, 9.525], [0, 9.525]]}
+        ]}
+        """,
+    )
+    write_layout([
+      `{"motif": "chip", "x": 6.35, "y": 6.35, "rotation": 0, "pinned": true}`,
+      `{"motif": "chip", "x": 19.05, "y": 6.35, "rotation": 90, "pinned": true}`,
+      "\{\"motif\": \"chip\", \"x\": {x}, \"y\": 6.35, \"rotation\": 180, \"pinned\": true}",
+      `{"motif": "chip", "x": 44.45, "y": 6.35, "rotation": 270, "pinned": true}`,
+    ])
+    run = run_command("design.json out --from mine.json --tries 0")
+    expect run.exit_code == exit_code and run.stderr == stderr
+  })
+}
