@@ -28,6 +28,8 @@ None.
 ## Other rules
 - Lengths and a layout's positions are rounded to a micrometer, and the tile's sides to two. A side
   is at least 1 mm.
+- A motif that's drawn finer than a micrometer only counts as looking the same if the turn brings
+  each of its listed points onto another. With a spare point on one side, it may be a micrometer out.
 - A gap of exactly the clearance is enough. With a clearance of 0, motifs still don't touch.
 - The largest motifs are placed first, so they get the room on an overfull tile, unless a pinned
   copy has it.

@@ -1,6 +1,8 @@
 // What the designer asks for, and how it's read from JSON.
 import json { Json }
+import vectors { Vec2, vec2 }
 import ./geometry { Outline, Point, per_mm, rounded }
+import ./shape { Shape }
 import ./tile { Repeat, Tile }
 
 pub type Color = Text where is_color(it), "must be a color such as #c84b31"
@@ -112,13 +114,13 @@ fn from_file(file: DesignFile) -> Design {
       fail InvalidDesign { message: "two motifs are named {entry.name}" }
     }
 
-    outline = entry.outline()
+    shape = entry.shape()
     motifs.push(Motif {
       name: entry.name,
       color: entry.color else palette[index % palette.size],
       quantity: entry.quantity,
-      area: outline.area(),
-      poses: entry.angles().map(degrees => Pose { degrees, outline: outline.turned(degrees) }),
+      area: shape.outline.area(),
+      poses: entry.angles().map(degrees => Pose { degrees, outline: shape.turned(degrees) }),
       is_balanced: entry.balanced,
     })
   }
@@ -163,19 +165,21 @@ fn MotifEntry.angles(self) -> List<Degrees> {
   distinct
 }
 
-fn MotifEntry.outline(self) -> Outline {
+fn corner_at(drawn: Vec2<F64>) -> Point { Point(length(drawn.x), length(drawn.y)) }
+
+fn MotifEntry.shape(self) -> Shape {
   // Drawing programs often repeat a point, or close a polygon by ending on its first.
-  var points = @points.map(((x, y)) => Point(length(x), length(y)))
-  points.dedup()
-  if points.first() == points.last() { _ = points.pop() }
-  if points.size < 3 {
+  var drawn = @points.map(((x, y)) => vec2(x, y))
+  drawn.dedup_by(corner_at)
+  if drawn.first().map(corner_at) == drawn.last().map(corner_at) { _ = drawn.pop() }
+  if drawn.size < 3 {
     fail InvalidDesign { message: "the outline of {@name} needs at least three different points" }
   }
 
-  outline = Outline(points)
+  outline = Outline(drawn.map(corner_at))
   if not outline.is_simple() {
     fail InvalidDesign { message: "the outline of {@name} crosses or touches itself" }
   }
 
-  outline.centered()
+  Shape { drawn, outline }
 }

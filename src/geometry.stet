@@ -186,22 +186,27 @@ pub fn Outline.is_simple(self) -> Bool {
   @area() > 0.0
 }
 
-fn Outline.signed_area(self) -> F64 { F64(@edges().sum(edge => edge.from.cross(edge.to))) / 2.0 }
+pub fn Outline.area(self) -> F64 {
+  F64(@edges().sum(edge => edge.from.cross(edge.to))).abs() / 2.0
+}
 
-pub fn Outline.area(self) -> F64 { @signed_area().abs() }
-
-// Moves a simple outline so that its center of area is at the origin.
+// Moves a simple outline so that its center of area is at the origin. A half always rounds the same
+// way, so the result doesn't depend on where the outline lay.
 pub fn Outline.centered(self) -> Outline {
-  var x = i128(0), y = i128(0)
+  var x = i128(0), y = i128(0), divisor = i128(0)
   for edge in @edges() {
     weight = i128(edge.from.cross(edge.to))
     x += weight * (edge.from.x + edge.to.x)
     y += weight * (edge.from.y + edge.to.y)
+    divisor += 3 * weight
   }
 
-  divisor = 6.0 * @signed_area()
-  center = Point.nearest(F64(x) / divisor, F64(y) / divisor)
+  center = Point(rounded_half_up(x, divisor), rounded_half_up(y, divisor))
   Outline(@points.map(point => point.minus(center)))
+}
+
+fn rounded_half_up(dividend: i128, divisor: i128) -> Int {
+  Int((2 * dividend + divisor).floor_div(2 * divisor))
 }
 
 // This is SVG's nonzero rule. A point on the outline itself may count as inside or outside.
