@@ -188,3 +188,16 @@ test "runs that lie side by side are marked once, along the worst, and score for
   found = finder.find(blocked)
   expect found.size == expected.size and expected.all(lane => found.has(lane))
 }
+
+const block_among_dots = """
+  \{"tile": \{"width": 150, "height": 150, "repeat": "half-drop"}, "clearance": 5, "motifs": [
+    \{"name": "block", "quantity": 1, "points": [[0, 0], [80, 0], [80, 80], [0, 80]]},
+    \{"name": "dot", "quantity": 200, "points": [[0, 0], [1, 0], [1, 1], [0, 1]]}
+  ]}
+  """
+
+test "the clearance beside a large block isn't a lane" {
+  var rng = random.new(each(1..=3))
+  lanes = lanes_in(scatter.toss(design.parse(block_among_dots), edit rng))
+  expect not lanes.is_empty() and lanes.all(lane => lane.width > 5000)
+}

@@ -1,5 +1,5 @@
 #!/usr/bin/env python3
-"""Runs the built program, and counts the holes and lanes that it reports."""
+"""Runs the built program, and counts and weighs the flaws that it reports."""
 import json
 import os
 import random
@@ -17,18 +17,22 @@ def motif(name, quantity, shape, size):
     return {"name": name, "quantity": quantity, "points": [[x * size, y * size] for x, y in shape]}
 
 
-def design(side, repeat, *motifs):
+def design(side, repeat, *motifs, clearance=3):
     tile = {"width": side, "height": side, "repeat": repeat}
-    return {"tile": tile, "clearance": 3, "motifs": motifs}
+    return {"tile": tile, "clearance": clearance, "motifs": motifs}
 
 
-def count_gaps(wanted, seed, *options):
-    """Returns (holes, lanes) as tossed, and (holes, lanes) as repaired."""
+def report_on(wanted, seed, *options):
     with tempfile.TemporaryDirectory(dir=".") as folder:
         source = Path(folder, "design.json")
         source.write_text(json.dumps(wanted))
         command = [os.environ["PROGRAM"], source, Path(folder, "out"), "--seed", str(seed)]
-        report = subprocess.check_output([*command, *options]).decode()
+        return subprocess.check_output([*command, *options]).decode()
+
+
+def count_gaps(wanted, seed, *options):
+    """Returns (holes, lanes) as tossed, and (holes, lanes) as repaired."""
+    report = report_on(wanted, seed, *options)
     holes, lanes = (
         [int(word) for word in line.split()[-2:]]
         for line in report.splitlines()
@@ -48,6 +52,14 @@ def check_mix(wanted, seed):
     assert max(repaired) <= total / 8, (repaired, seed, wanted)
 
 
+def check_nothing_shows(wanted, seed):
+    """A flaw of 100 is easy to see."""
+    report = report_on(wanted, seed)
+    if not report.endswith("No flaws remain.\n"):
+        worst = report.split("Remaining flaws, by score:")[1].split()[0]
+        assert int(worst) < 100, (report, seed, wanted)
+
+
 pool = ThreadPoolExecutor(os.cpu_count())
 checks = []
 
@@ -59,6 +71,11 @@ def check(wanted, most_left):
 check(design(150, "half-drop", motif("rose", 1, OCTAGON, 80), motif("dot", 50, SQUARE, 3)), 10)
 check(design(150, "straight", motif("rose", 1, OCTAGON, 70), motif("dot", 60, SQUARE, 2)), 10)
 check(design(300, "half-drop", motif("rose", 4, OCTAGON, 80), motif("dot", 200, SQUARE, 3)), 25)
+
+# The clearance along a block's sides isn't left as lanes.
+block = motif("block", 1, SQUARE, 80), motif("dot", 200, SQUARE, 1)
+for seed in 1, 2, 3:
+    checks.append(pool.submit(check_nothing_shows, design(150, "half-drop", *block, clearance=5), seed))
 
 # The samples still have gaps to repair.
 for name in "meadow", "night":
