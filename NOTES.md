@@ -24,6 +24,7 @@ None.
 15. When all of a balanced motif's copies are placed, no rotation has two more of them than another.
 16. A run without `--from` never replaces a valid layout that had pins when the run began.
 17. A motif that looks the same after a quarter or half turn fits wherever it fits unturned.
+18. A strip that's no wider than my clearance is never marked as a lane.
 
 ## Other rules
 - Lengths and a layout's positions are rounded to a micrometer, and the tile's sides to two. A side

@@ -30,6 +30,11 @@ pub fn Flaw.category(self) -> Category {
   }
 }
 
+// It's no lane, or else its band is just this wide.
+pub spec fn Flaw.suits_lane_width(self, width: Int) -> Bool {
+  if @kind is :lane(band) { band.width == width } else { true }
+}
+
 // Some copies of one motif. The members are positions in the layout's list of placed motifs.
 pub data Twins { motif: Size, members: List<Size> }
 
@@ -57,6 +62,8 @@ pub data Gauge {
 
 // This depends on which motifs are placed, and not on where they are.
 pub fn Gauge.of(layout: Layout) -> Gauge {
+  claim result.lane_width > layout.design.clearance
+
   var areas = layout.placed.map(each => layout.design.motifs[each.motif].area)
   if areas.is_empty() { areas.push(1.0) }  // A blank tile is measured as if it had one dot.
   count = F64(areas.size)

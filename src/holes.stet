@@ -61,6 +61,8 @@ pub fn Finder.readings(self, outline: Outline, at: Point) -> List<Reading> {
 
 // Takes the readings of every placed motif.
 pub fn Finder.find(self, by_motif: [List<Reading>]) -> List<Flaw> {
+  claim every found in result { found.kind is not :lane(_) }
+
   var room = List.filled(@grid.area(), @reach())
   for readings in by_motif {
     for reading in readings {

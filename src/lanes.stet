@@ -27,7 +27,7 @@ fn Ruling.stretch(self, strip: Int, from: F64, to: F64) -> Stretch {
   }
 }
 
-pub type Finder { rulings: List<Ruling>, strip_count: Int, width: Int, limit: Int }
+pub type Finder { rulings: List<Ruling>, strip_count: Int, pub readonly width: Int, limit: Int }
 
 pub fn Finder.new(tile: Tile, gauge: Gauge) -> Finder {
   var rulings = List<Ruling>(), strip_count = 0
@@ -136,6 +136,8 @@ type Run { stretch: Stretch, is_endless: Bool, severity: Severity }
 
 // Takes the stretches that every placed motif blocks.
 pub fn Finder.find(self, by_motif: [List<Stretch>]) -> List<Flaw> {
+  claim every found in result { found.suits_lane_width(@width) }
+
   var flaws = List<Flaw>()
   for index, runs in @runs_by_ruling(by_motif) { flaws.append(@merged(@rulings[index], runs)) }
   flaws

@@ -69,6 +69,13 @@ fn run(options: Options) {
       and repeats == options.repeats
   }
 
+  // A strip that's no wider than the clearance is never marked as a lane.
+  claim before preview.draw(shown, _) {
+    every found in shown.flaws {
+      if found.kind is :lane(band) { band.width > shown.layout.design.clearance }
+    }
+  }
+
   claim before report.summary(_, reported) {
     last repair.improve returned outcome and identical(reported, outcome)
   }

@@ -14,6 +14,7 @@ pub type Inspector {
   lanes: lanes.Finder,
   directions: List<Direction>,
 }
+  claim @lanes.width == @gauge.lane_width
 
 pub fn Inspector.suited_to(layout: Layout) -> Inspector {
   (tile, gauge) = (layout.design.tile, Gauge.of(layout))
@@ -58,6 +59,7 @@ pub type Survey {
       and @blocked[index] == @inspector.blocked(@layout.design, placement)
   }
   claim @flaws == @inspector.flaws(@layout, @readings, @blocked)
+  claim every found in @flaws { found.suits_lane_width(@inspector.gauge.lane_width) }
   claim @score == @flaws.sum(each => each.severity)
 
 pub fn Survey.new(take layout: Layout, inspector: Inspector) -> Survey {

@@ -10,6 +10,8 @@ const link_severity = 300
 const lineup_severity = 200
 
 pub fn find(layout: Layout, gauge: Gauge, directions: [Direction]) -> List<Flaw> {
+  claim every found in result { found.kind is not :lane(_) }
+
   var flaws = List<Flaw>()
   for family in families(layout, gauge) {
     flaws.append(clumps(layout, family))
@@ -101,6 +103,8 @@ fn close_pairs(layout: Layout, family: Family) -> List<Link> {
 }
 
 fn clumps(layout: Layout, family: Family) -> List<Flaw> {
+  claim every found in result { found.kind is :clump(_, _) }
+
   links = close_pairs(layout, family)
   var sets = UnionFind(), groups = Map<Size, List<Link>>()
   for link in links { _ = sets.union(link.first, link.second) }
@@ -128,6 +132,8 @@ fn Lineup.across(self, rank: Int) -> F64 {
 
 // A stripe is a narrow, endless band that holds twice its fair share of twins, and one more.
 fn stripes(layout: Layout, family: Family, way: Direction) -> List<Flaw> {
+  claim every found in result { found.kind is :stripe(_, _) }
+
   count = family.members.size
   width = family.stripe_width()
   fair_share = F64(count * width) / way.period

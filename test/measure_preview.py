@@ -170,6 +170,7 @@ def check(design, repeats, *options):
             extent = check_hole(tile, motifs, mark, hole_limit)
         elif kind == "lanes":
             extent = check_lane(tile, motifs, mark, lane_width, lane_length)
+            assert float(mark[1].get("stroke-width")) > design["clearance"], "a lane is too narrow"
         else:
             extent = check_twins(tile, motifs, mark)
         wanted = shifts_into(tile, extent, 0j, corner)
