@@ -87,7 +87,8 @@ assert "Kept 0 " not in check(sample("meadow"), "--from", "mine.json", "--tries"
 assert [copy for copy in saved() if copy["pinned"]] == [hero]
 check_going_on(sample("meadow"))
 
-# This one is large, with 925 copies.
+# This one is large, with 925 copies. It starts afresh, which the hero's pin would refuse.
+Path("out/layout.json").unlink()
 check(sample("night", scale=5, copies=25), "--tries", "100")
 check_going_on(sample("night", scale=5, copies=25))
 check_one_more(sample("night", scale=5, copies=25), 7)
