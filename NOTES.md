@@ -39,6 +39,7 @@ None.
   unplaced motif in a hole or a lane. A try counts even if pins leave it nothing to move.
 - The limits for holes and lanes are set by the first toss, or by the filled layout, and stay the
   same during the repairs.
+- Where the clearance widens the limit for lanes, their length limit is shorter to match.
 - Motifs with no copy placed don't affect the limits, and a motif's size is taken from its area.
 - The more of a dotted ground that flowers cover, the more the limits err toward leaving a gap
   unmarked. At half of the tile, they're up to a sixth larger than for the same ground alone.

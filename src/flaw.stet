@@ -79,9 +79,14 @@ pub fn Gauge.of(layout: Layout) -> Gauge {
   even_spacing = (spacing.powi(2) - variance / reach_to_gap.powi(2)).sqrt()
 
   hole_radius = rounded(reach_to_gap * even_spacing - mean_radius)
-  lane_width = hole_radius * 2 / 3
+
+  // The clearance is bare on purpose. A lane is wider by enough that a motif can stand in its edge.
+  clearance = layout.design.clearance
+  lane_width = max(hole_radius * 2 / 3, clearance + clearance.ceil_div(10))
   free_path = even_spacing.powi(2) / (F64(lane_width) + 2.0 * mean_radius)
-  lane_length = rounded(motifs_missed_by_a_lane * free_path)
+
+  // This only rounds to nothing on a blank tile that the clearance dwarfs.
+  lane_length = max(rounded(motifs_missed_by_a_lane * free_path), 1)
   Gauge { spacing: rounded(spacing), motif_radius, hole_radius, lane_width, lane_length }
 }
 

@@ -201,3 +201,15 @@ test "the clearance beside a large block isn't a lane" {
   lanes = lanes_in(scatter.toss(design.parse(block_among_dots), edit rng))
   expect not lanes.is_empty() and lanes.all(lane => lane.width > 5000)
 }
+
+test "a grid's gaps aren't lanes at the clearance, and are sure to be at 1.66 times that" (
+  seed: u32,
+) {
+  var rng = random.new(seed)
+  (clearance, is_tight) = (2 * rng.between(5000, 20_000), each(true, false))
+  side = 10_000 + if is_tight { clearance } else { 2 * (clearance * 83 / 100) }
+  tile = Tile { width: side, height: side, repeat: :straight }
+  var layout = Layout(Design { ..samples.squares(:straight, 1), tile, clearance })
+  expect layout.place(0, 0, scatter.any_point(tile, edit rng))
+  expect lanes_in(layout).count(lane => lane.is_endless) == if is_tight { 0 } else { 2 }
+}

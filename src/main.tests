@@ -82,6 +82,16 @@ test "a design with nothing that fits gives a blank tile" with scenarios {
   })
 }
 
+test "a clearance that dwarfs the tile gives a preview of the usual size" with scenarios {
+  with_tool(() => {
+    speck = design_of(1, 1, "straight", chips(1))
+    write_file("design.json", speck.replace(`"clearance": 1`, `"clearance": 10000`))
+    run = run_command("design.json out --tries 10")
+    expect run.exit_code == 0 and run.stdout.contains("A lane is 11000 mm wide")
+    expect saved("out/preview.svg").count("<use") < 1000
+  })
+}
+
 const lone_chip = """
   \{"tile": \{"width": 11, "height": 11, "repeat": "straight"}, "clearance": 1, "motifs": [OTHERS
     \{"name": "chip", "quantity": 1, "points": [[0, 0], [10, 0], [10, 10], [0, 10]]}

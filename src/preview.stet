@@ -99,7 +99,7 @@ fn layer(name: Layer, stamps: [Stamp], tile: Tile, bolt: Bounds) -> Html {
 fn mark(survey: Survey, found: Flaw, pixel: Int) -> Stamp {
   parts: List<Stamp> = match found.kind {
     :hole(hole) => [disc(hole.center, hole.radius)]
-    :lane(band) => [line(band.from, band.to, band.width, 0.3)]
+    :lane(band) => [lane(band, survey.inspector.gauge.spacing)]
     :stripe(twins, band) => [dashes(band, pixel)]
       + twins.members.map(index => disc(survey.layout.placed[index].at, 6 * pixel))
     :clump(twins, links) => links.map(link => line(link.from, link.to, 3 * pixel, 1.0))
@@ -142,6 +142,15 @@ fn disc(center: Point, radius: Int) -> Stamp {
   Stamp {
     art: "<circle cx='{mm(center.x)}' cy='{mm(center.y)}' r='{mm(radius)}'/>\n",
     bounds: Bounds.around([center]).grown(radius),
+  }
+}
+
+// Only a blank tile has lanes that are over two spacings wide, as when its clearance dwarfs it.
+// Their nearer repeats cover the bolt, so the millions that reach it from farther off are left out.
+fn lane(band: Band, spacing: Int) -> Stamp {
+  Stamp {
+    ..line(band.from, band.to, band.width, 0.3),
+    bounds: Bounds.around([band.from, band.to]).grown(min(band.width, 2 * spacing)),
   }
 }
 
