@@ -58,7 +58,7 @@ test "a bare disc 35 mm across, among roses and pin dots, is a hole" {
     )
   }
 
-  expect tossed.changed_to(layout).flaws.any(
+  expect Survey(layout, tossed.inspector).flaws.any(
     found => found.kind is :hole(hole)
       and wanted.tile.shortest_step(center, hole.center).length() < F64(radius) / 2.0
   )

@@ -26,9 +26,8 @@ fn consider(edit survey: Survey, take proposal: Layout) -> Bool {
     if count > survey.layout.unplaced[motif] { return false }
   }
 
-  changed = survey.changed_to(proposal)
-  if changed.score >= survey.score { return false }
-  survey = changed
+  better = survey.bettered_by(proposal) else return false
+  survey = better
   true
 }
 

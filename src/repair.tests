@@ -15,7 +15,7 @@ test "a lower score isn't kept if it costs a motif" {
   var survey = Survey.of(squares_at(:straight, [(10, 10), (60, 60), (22, 10), (10, 22), (22, 22)]))
   var fewer = copy survey.layout
   _ = fewer.lift(4)
-  expect survey.changed_to(fewer).score < survey.score
+  expect Survey(fewer, survey.inspector).score < survey.score
   expect not consider(edit survey, fewer)
 }
 

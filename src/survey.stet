@@ -40,7 +40,11 @@ fn Inspector.flaws(
   readings: [List<Reading>],
   blocked: [List<Stretch>],
 ) -> List<Flaw> {
-  @holes.find(readings) + @lanes.find(blocked) + twins.find(layout, @gauge, @directions)
+  @holes.find(readings) + @lanes.find(blocked) + @twin_flaws(layout)
+}
+
+fn Inspector.twin_flaws(self, layout: Layout) -> List<Flaw> {
+  twins.find(layout, @gauge, @directions)
 }
 
 pub type Survey {
@@ -73,10 +77,19 @@ pub fn Survey.new(take layout: Layout, inspector: Inspector) -> Survey {
 
 pub fn Survey.of(layout: Layout) -> Survey { Survey(layout, Inspector.suited_to(layout)) }
 
-// Surveys another layout of the same design, and reuses the measurements of motifs that stayed put.
-pub fn Survey.changed_to(self, take layout: Layout) -> Survey {
+// Surveys another layout of the same design, or returns none if that scores no lower. It reuses the
+// measurements of motifs that stayed put.
+pub fn Survey.bettered_by(self, take layout: Layout) -> Survey? {
   proved require identical(layout.design, @layout.design)
-  claim identical(result.layout, old layout) and identical(result.inspector, @inspector)
+  claim if result is some(better) {
+    identical(better.layout, old layout)
+      and identical(better.inspector, @inspector)
+      and better.score < @score
+  }
+
+  // Most repairs fail on their twins or their holes alone, which saves measuring the rest.
+  twin_flaws = @inspector.twin_flaws(layout)
+  if total(twin_flaws) >= @score { return none }
 
   var readings = List<List<Reading>>(), blocked = List<List<Stretch>>()
   for index, placement in layout.placed {
@@ -95,8 +108,13 @@ pub fn Survey.changed_to(self, take layout: Layout) -> Survey {
     }
   }
 
-  flaws = @inspector.flaws(layout, readings, blocked)
-  Survey { layout, inspector: @inspector, flaws, score: total(flaws), readings, blocked }
+  hole_flaws = @inspector.holes.find(readings)
+  if total(twin_flaws) + total(hole_flaws) >= @score { return none }
+
+  flaws = hole_flaws + @inspector.lanes.find(blocked) + twin_flaws
+  score = total(flaws)
+  if score >= @score { return none }
+  Survey { layout, inspector: @inspector, flaws, score, readings, blocked }
 }
 
 fn total(flaws: [Flaw]) -> Int { flaws.sum(each => each.severity) }

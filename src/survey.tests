@@ -15,7 +15,9 @@ test "a blank tile is flawed" {
   expect Survey.of(samples.squares_at(:straight, [])).score > 0
 }
 
-test "a survey that reuses measurements equals a fresh one" (seed: u32) {
+test "a survey that reuses measurements equals a fresh one, and is only cut short if it's no better" (
+  seed: u32,
+) {
   var rng = random.new(seed)
   var layout = samples.any_layout(edit rng)
   before = Survey.of(layout)
@@ -24,5 +26,11 @@ test "a survey that reuses measurements equals a fresh one" (seed: u32) {
     _ = layout.place(lifted.motif, 0, Point(rng.below(90_000), rng.below(90_000)))
   }
 
-  expect before.changed_to(layout).flaws == Survey(layout, before.inspector).flaws
+  after = Survey(layout, before.inspector)
+  for (from, to) in [(before, after), (after, before)] {
+    match from.bettered_by(to.layout) {
+      some(better) => expect better.flaws == to.flaws and to.score < from.score
+      none => expect to.score >= from.score
+    }
+  }
 }
