@@ -77,6 +77,11 @@ block = motif("block", 1, SQUARE, 80), motif("dot", 200, SQUARE, 1)
 for seed in 1, 2, 3:
     checks.append(pool.submit(check_nothing_shows, design(150, "half-drop", *block, clearance=5), seed))
 
+# Roses are parted on a fine ground. slow/roses_on_dots.py has them at twice the size.
+roses = motif("rose", 4, OCTAGON, 40), motif("dot", 300, SQUARE, 2)
+for seed in 1, 2, 3:
+    checks.append(pool.submit(check_nothing_shows, design(150, "half-drop", *roses, clearance=2), seed))
+
 # The samples still have gaps to repair.
 for name in "meadow", "night":
     for seed in 1, 2, 3:
