@@ -21,3 +21,16 @@ test "a move never pushes a pinned copy aside" {
   moved = apply(layout, Move { source: :placed(1), to: at_mm(50, 50) }, 60_000, edit rng)
   expect (moved is none) == (pins == 1)
 }
+
+test "a flower can move to any spot where only loose dots are in its way" (seed: u32) {
+  var rng = random.new(seed)
+  layout = samples.any_flower_pair(edit rng)
+  to = at_mm(30, rng.between(0, 138))
+  after = apply(layout, Move { source: :placed(0), to }, 10_000, edit rng) else panic("it's stuck")
+  expect after.unplaced == layout.unplaced and after.placed.has(layout.placed[1])
+  expect after.placed.has(Placement { ..layout.placed[0], at: to })
+  for each in layout.placed[2..] {
+    step = layout.design.tile.shortest_step(to, each.at)
+    expect after.placed.has(each) or step.length() < 30_000.0
+  }
+}

@@ -186,7 +186,23 @@ pub fn any_dotted_layout(edit rng: Rng) -> Layout {
   with_even_dots(layout)
 }
 
-// The same, with a quarter of its motifs missing.
+// Two flowers of any shape that lie side by side, on an even ground. They're the first two copies.
+pub fn any_flower_pair(edit rng: Rng) -> Layout {
+  var design = any_dotted_design(edit rng)
+  petals = model.jagged(edit rng, 29_000.0).map(spot => Point.nearest(spot.x, spot.y))
+  flower = if rng.chance(0.5) {
+    round_motif("flower", 2, rng.between(20_000, 29_000))
+  } else {
+    motif_of("flower", 2, Outline(petals))
+  }
+
+  design.motifs = [design.motifs[0], flower]
+  var layout = Layout(design)
+  expect layout.place(1, 0, at_mm(30, 30)) and layout.place(1, 0, at_mm(90, 30))
+  with_even_dots(layout)
+}
+
+// Flowers on an even ground, with a quarter of the motifs missing.
 pub fn any_gappy_ground(edit rng: Rng) -> Layout {
   var layout = any_dotted_layout(edit rng)
   for _ in 0..layout.placed.size / 4 { _ = layout.lift(rng.below(layout.placed.size)) }
