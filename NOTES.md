@@ -35,8 +35,9 @@ None.
 - The largest motifs are placed first, so they get the room on an overfull tile, unless a pinned
   copy has it.
 - "Unplaced" means that a random search found no room, and not that no packing exists.
-- A repair moves one loose copy, and may push up to three other loose ones aside. It may also put an
-  unplaced motif in a hole or a lane. A try counts even if pins leave it nothing to move.
+- A repair moves one loose copy. It may push aside any number of loose copies of less area, and up to
+  three other loose ones. It may also put an unplaced motif in a hole or a lane. A try counts even if
+  pins leave it nothing to move.
 - The limits for holes and lanes are set by the first toss, or by the filled layout, and stay the
   same during the repairs.
 - Where the clearance widens the limit for lanes, their length limit is shorter to match.

@@ -3,9 +3,10 @@ import random { Rng }
 import ./flaw { Twins }
 import ./geometry { Point }
 import ./layout { Layout, Placement }
-import ./scatter
+import ./scatter { gives_way }
 import ./survey { Survey }
 
+// A move may push aside any number of copies that are smaller than the mover, and this many others.
 const max_displaced = 3
 const settling_tries = 40
 
@@ -85,16 +86,24 @@ fn apply(take layout: Layout, move: Move, spacing: Int, edit rng: Rng) -> Layout
   }
 
   pose = if rng.chance(0.5) { mover.pose } else { any_pose(layout, mover.motif, edit rng) }
-  var displaced = List<Placement>()
+  var displaced = List<Placement>(), large_displaced = 0
   while layout.obstacle(mover.motif, pose, move.to) is some(index) {
-    if displaced.size == max_displaced or layout.placed[index].is_pinned { return none }
+    if not gives_way(layout.design, layout.placed[index], mover.motif) { large_displaced += 1 }
+    if large_displaced > max_displaced or layout.placed[index].is_pinned { return none }
     displaced.push(layout.lift(index))
   }
 
   if not layout.place(mover.motif, pose, move.to) { return none }
   for each in displaced {
+    // Smaller copies cross to the opposite side of the space that's left, so that they fill it all.
+    vacated = if gives_way(layout.design, each, mover.motif) {
+      mover.at.plus(layout.design.tile.shortest_step(each.at, move.to))
+    } else {
+      mover.at
+    }
+
     is_settled = settle(edit layout, each, each.at, spacing / 2, edit rng)
-      or settle(edit layout, each, mover.at, spacing, edit rng)
+      or settle(edit layout, each, vacated, spacing, edit rng)
     if not is_settled { return none }
   }
 

@@ -1,7 +1,7 @@
 import random
 import ./samples { at_mm }
 
-test "a move pushes up to three motifs aside, and no more" {
+test "a move pushes up to three motifs of its own size aside, and no more" {
   var rng = random.new(1)
   crowd = each(0..=4)
   huddle: List<(Int, Int)> = [(44, 44), (56, 44), (44, 56), (56, 56)]

@@ -73,7 +73,7 @@ fn any_spot(tile: Tile, motif: Size, poses: [Size], edit rng: Rng) -> Placement 
   Placement { motif, pose: poses[rng.below(poses.size)], at }
 }
 
-fn gives_way(design: Design, placed: Placement, newcomer: Size) -> Bool {
+pub fn gives_way(design: Design, placed: Placement, newcomer: Size) -> Bool {
   not placed.is_pinned and design.motifs[placed.motif].area < design.motifs[newcomer].area
 }
 
