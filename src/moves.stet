@@ -94,16 +94,20 @@ fn apply(take layout: Layout, move: Move, spacing: Int, edit rng: Rng) -> Layout
   }
 
   if not layout.place(mover.motif, pose, move.to) { return none }
+  bounds = mover.outline(layout.design).bounds
+  radius = max(max(-bounds.left, bounds.right), max(-bounds.top, bounds.bottom))
   for each in displaced {
-    // Smaller copies cross to the opposite side of the space that's left, so that they fill it all.
-    vacated = if gives_way(layout.design, each, mover.motif) {
-      mover.at.plus(layout.design.tile.shortest_step(each.at, move.to))
-    } else {
-      mover.at
-    }
-
     is_settled = settle(edit layout, each, each.at, spacing / 2, edit rng)
-      or settle(edit layout, each, vacated, spacing, edit rng)
+      or if gives_way(layout.design, each, mover.motif) {
+        // Small copies cross to the opposite side of the space that's left, so that they fill it
+        // all. A lopsided mover may still cover that spot.
+        opposite = mover.at.plus(layout.design.tile.shortest_step(each.at, move.to))
+        settle(edit layout, each, opposite, spacing, edit rng)
+          or settle(edit layout, each, mover.at, radius + spacing, edit rng)
+      } else {
+        settle(edit layout, each, mover.at, spacing, edit rng)
+      }
+
     if not is_settled { return none }
   }
 

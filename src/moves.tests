@@ -34,3 +34,11 @@ test "a flower can move to any spot where only loose dots are in its way" (seed:
     expect after.placed.has(each) or step.length() < 30_000.0
   }
 }
+
+test "dots find the space that a lopsided flower leaves, though it isn't opposite them" {
+  var rng = random.new(2_095_170_015)
+  layout = samples.any_flower_pair(edit rng)
+  to = at_mm(30, rng.between(0, 138))
+  expect layout.placed[0].outline(layout.design).bounds.top == -8687 and to == at_mm(30, 15)
+  expect apply(layout, Move { source: :placed(0), to }, 10_000, edit rng) is not none
+}
