@@ -1,7 +1,10 @@
 # Notes
 
 ## Open questions
-None.
+- **Does rule 17 have to cover spare points in a motif that's drawn finer than a micrometer?** Such
+  a motif only counts as looking the same if the turn brings each of its listed points onto another.
+  With a spare point on just one of its sides, it's turned as it was rounded, and may be a
+  micrometer out. Motifs in whole micrometers are exact, with or without spare points.
 
 ## Rules that must always hold
 1. Motifs keep their clearance across every seam, from each other and from their own repeats.
@@ -29,15 +32,13 @@ None.
 ## Other rules
 - Lengths and a layout's positions are rounded to a micrometer, and the tile's sides to two. A side
   is at least 1 mm.
-- A motif that's drawn finer than a micrometer only counts as looking the same if the turn brings
-  each of its listed points onto another. With a spare point on one side, it may be a micrometer out.
 - A gap of exactly the clearance is enough. With a clearance of 0, motifs still don't touch.
 - The largest motifs are placed first, so they get the room on an overfull tile, unless a pinned
   copy has it.
 - "Unplaced" means that a random search found no room, and not that no packing exists.
-- A repair moves one loose copy. It may push aside any number of loose copies of less area, and up to
-  three other loose ones. It may also put an unplaced motif in a hole or a lane. A try counts even if
-  pins leave it nothing to move.
+- A repair moves one loose copy. It may push aside any number of loose copies of less area, and up
+  to three other loose ones. It may also put an unplaced motif in a hole or a lane. A try counts
+  even if pins leave it nothing to move.
 - The limits for holes and lanes are set by the first toss, or by the filled layout, and stay the
   same during the repairs.
 - Where the clearance widens the limit for lanes, their length limit is shorter to match.

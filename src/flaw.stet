@@ -80,7 +80,7 @@ pub fn Gauge.of(layout: Layout) -> Gauge {
 
   hole_radius = rounded(reach_to_gap * even_spacing - mean_radius)
 
-  // The clearance is bare on purpose. A lane is wider by enough that a motif can stand in its edge.
+  // The clearance is bare on purpose. A lane is wider, by enough that a motif can break it.
   clearance = layout.design.clearance
   lane_width = max(hole_radius * 2 / 3, clearance + clearance.ceil_div(10))
   free_path = even_spacing.powi(2) / (F64(lane_width) + 2.0 * mean_radius)

@@ -64,6 +64,10 @@ pool = ThreadPoolExecutor(os.cpu_count())
 checks = []
 
 
+def check_seeds(wanted):
+    checks.extend(pool.submit(check_nothing_shows, wanted, seed) for seed in (1, 2, 3))
+
+
 def check(wanted, most_left):
     checks.extend(pool.submit(check_ground, wanted, seed, most_left) for seed in (1, 2, 3))
 
@@ -74,13 +78,11 @@ check(design(300, "half-drop", motif("rose", 4, OCTAGON, 80), motif("dot", 200, 
 
 # The clearance along a block's sides isn't left as lanes.
 block = motif("block", 1, SQUARE, 80), motif("dot", 200, SQUARE, 1)
-for seed in 1, 2, 3:
-    checks.append(pool.submit(check_nothing_shows, design(150, "half-drop", *block, clearance=5), seed))
+check_seeds(design(150, "half-drop", *block, clearance=5))
 
 # Roses are parted on a fine ground. slow/roses_on_dots.py has them at twice the size.
 roses = motif("rose", 4, OCTAGON, 40), motif("dot", 300, SQUARE, 2)
-for seed in 1, 2, 3:
-    checks.append(pool.submit(check_nothing_shows, design(150, "half-drop", *roses, clearance=2), seed))
+check_seeds(design(150, "half-drop", *roses, clearance=2))
 
 # The samples still have gaps to repair.
 for name in "meadow", "night":
