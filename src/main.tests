@@ -15,6 +15,56 @@ fn with_tool(scene: fn()) {
   scenarios.run(main, autostart: false, files: [("design.json", sample)], scene)
 }
 
+// Returns a motif's JSON, which only has the optional fields that are given.
+fn square(
+  name: Str,
+  quantity: Int,
+  rotations: Str? = none,
+  balanced: Str? = none,
+  side: F64 = 10.0,
+) -> Text {
+  var fields = "\"name\": \"{name}\", \"quantity\": {quantity}"
+  if rotations is some(list) { fields += ", \"rotations\": [{list}]" }
+  if balanced is some(value) { fields += ", \"balanced\": {value}" }
+  "\{{fields}, \"points\": [[0, 0], [{side}, 0], [{side}, {side}], [0, {side}]]}"
+}
+
+fn write_design(
+  width: F64,
+  height: F64,
+  motifs: [Str],
+  repeat: Str = "straight",
+  clearance: F64 = 1.0,
+) {
+  design = """
+    \{"tile": \{"width": {width}, "height": {height}, "repeat": "{repeat}"},
+      "clearance": {clearance}, "motifs": [{motifs.join(", ")}]}
+    """
+  write_file("design.json", design)
+}
+
+fn write_layout(copies: [Str]) {
+  write_file("mine.json", "\{\"copies\": [{copies.join(", ")}]}")
+}
+
+// The report, after its counts, on a print that was tossed with no flaws.
+fn flawless(hole: Str, lane_length: Str) -> Text {
+  """
+    Flaws             Tossed  Repaired
+    Holes                  0         0
+    Empty lanes            0         0
+    Clumps of twins        0         0
+    Stripes of twins       0         0
+    Flaw score             0         0
+
+    Kept 0 of 0 repairs tried.
+    A hole is over {hole} mm across. A lane is 1.4 mm wide and over {lane_length} mm long.
+
+    No flaws remain.
+
+    """
+}
+
 fn saved(path: Str) -> Text { read_file(path) else panic("{path} wasn't written") }
 
 const outputs: List<Text> = ["tile.svg", "layout.json", "preview.svg"]
@@ -84,49 +134,30 @@ test "a design with nothing that fits gives a blank tile" with scenarios {
 
 test "a clearance that dwarfs the tile gives a preview of the usual size" with scenarios {
   with_tool(() => {
-    speck = design_of(1, 1, "straight", chips(1))
-    write_file("design.json", speck.replace(`"clearance": 1`, `"clearance": 10000`))
+    write_design(1.0, 1.0, [square("chip", 1, "0, 180")], clearance: 10_000.0)
     run = run_command("design.json out --tries 10")
     expect run.exit_code == 0 and run.stdout.contains("A lane is 11000 mm wide")
     expect saved("out/preview.svg").count("<use") < 1000
   })
 }
 
-const lone_chip = """
-  \{"tile": \{"width": 11, "height": 11, "repeat": "straight"}, "clearance": 1, "motifs": [OTHERS
-    \{"name": "chip", "quantity": 1, "points": [[0, 0], [10, 0], [10, 10], [0, 10]]}
-  ]}
-  """
-
-const never_placed = """
-  \{"name": "rose", "quantity": 2,
-    "points": [[24, 0], [56, 0], [80, 24], [80, 56], [56, 80], [24, 80], [0, 56], [0, 24]]},
-  \{"name": "dot", "quantity": 0, "points": [[0, 0], [1, 0], [1, 1], [0, 1]]},
-  """
-
 test "it reports the limits, which motifs with no copy placed don't affect" with scenarios {
+  rose = """
+    \{"name": "rose", "quantity": 2,
+      "points": [[24, 0], [56, 0], [80, 24], [80, 56], [56, 80], [24, 80], [0, 56], [0, 24]]}
+    """
+  never_placed: List<Text> = [rose, square("dot", 0, side: 1.0)]
   (others, rows) = each(
-    ("", ""),
+    (List<Text>(), ""),
     (never_placed, "rose           2       0         2\ndot            0       0         0\n"),
   )
   with_tool(() => {
-    write_file("design.json", lone_chip.replace("OTHERS", others))
+    write_design(11.0, 11.0, others + [square("chip", 1)])
     stdout = """
       Motif  Requested  Placed  Unplaced
       {rows}chip           1       1         0
 
-      Flaws             Tossed  Repaired
-      Holes                  0         0
-      Empty lanes            0         0
-      Clumps of twins        0         0
-      Stripes of twins       0         0
-      Flaw score             0         0
-
-      Kept 0 of 0 repairs tried.
-      A hole is over 4.1 mm across. A lane is 1.4 mm wide and over 23.9 mm long.
-
-      No flaws remain.
-
+      {flawless("4.1", "23.9")}
       """
     expect run_command("design.json out") == CommandResult { exit_code: 0, stdout }
   })
@@ -175,35 +206,22 @@ test "the design is never overwritten" with scenarios {
 }
 
 test "a stem that's drawn as three points in a line may be turned" with scenarios {
+  stem = `{"name": "stem", "quantity": 5, "rotations": [25], "points": [[0, 0], [3.333, 10], [6.667, 20]]}`
   with_tool(() => {
-    write_file(
-      "design.json",
-      """
-        \{"tile": \{"width": 100, "height": 100, "repeat": "straight"}, "clearance": 1, "motifs": [
-          \{"name": "stem", "quantity": 5, "rotations": [25], "points": [[0, 0], [3.333, 10], [6.667, 20]]}
-        ]}
-        """,
-    )
+    write_design(100.0, 100.0, [stem])
     run = run_command("design.json out --tries 10")
     expect run.exit_code == 0 and run.stdout.contains("stem           5       5         0")
   })
 }
 
 test "a motif that dwarfs the tile is left unplaced, without a long search" with scenarios {
-  giant = each(
+  shape = each(
     `"points": [[0, 0], [9000, 0], [9000, 9000], [0, 9000]]`,
     `"points": [[0, 0], [9000, 0], [9000, 1], [0, 1]], "rotations": [20]`,
   )
   with_tool(() => {
-    write_file(
-      "design.json",
-      """
-        \{"tile": \{"width": 10, "height": 10, "repeat": "straight"}, "clearance": 1, "motifs": [
-          \{"name": "giant", "quantity": 1, {giant}},
-          \{"name": "dot", "quantity": 2, "points": [[0, 0], [1, 0], [1, 1], [0, 1]]}
-        ]}
-        """,
-    )
+    giant = "\{\"name\": \"giant\", \"quantity\": 1, {shape}}"
+    write_design(10.0, 10.0, [giant, square("dot", 2, side: 1.0)])
     run = run_command("design.json out")
     expect run.exit_code == 0 and run.stdout.starts_with("""
       Motif  Requested  Placed  Unplaced
@@ -248,44 +266,9 @@ test "two runs into one folder leave the files of one of them" with scenarios {
   })
 }
 
-fn design_of(width: Int, height: Int, repeat: Str, motifs: Str) -> Text {
-  """
-    \{"tile": \{"width": {width}, "height": {height}, "repeat": "{repeat}"}, "clearance": 1,
-      "motifs": [{motifs}]}
-    """
-}
-
-fn chips(quantity: Int) -> Text {
-  """
-    \{"name": "chip", "quantity": {quantity}, "rotations": [0, 180],
-      "points": [[0, 0], [10, 0], [10, 10], [0, 10]]}
-    """
-}
-
-fn write_layout(copies: [Str]) {
-  write_file("mine.json", "\{\"copies\": [{copies.join(", ")}]}")
-}
-
-fn flawless(hole: Str, lane_length: Str) -> Text {
-  """
-    Flaws             Tossed  Repaired
-    Holes                  0         0
-    Empty lanes            0         0
-    Clumps of twins        0         0
-    Stripes of twins       0         0
-    Flaw score             0         0
-
-    Kept 0 of 0 repairs tried.
-    A hole is over {hole} mm across. A lane is 1.4 mm wide and over {lane_length} mm long.
-
-    No flaws remain.
-
-    """
-}
-
 test "it reports what became of a layout, and can go on from the one that it saves" with scenarios {
   with_tool(() => {
-    write_file("design.json", design_of(22, 22, "straight", chips(4)))
+    write_design(22.0, 22.0, [square("chip", 4, "0, 180")])
     write_layout([
       `{"motif": "chip", "x": 6, "y": 5}`,
       `{"motif": "chip", "x": 5, "y": 5, "rotation": 0, "pinned": true}`,
@@ -332,14 +315,11 @@ test "it reports what became of a layout, and can go on from the one that it sav
 }
 
 // The tile has room for one of these, and the slab is slightly larger.
-const chip_and_slab = """
-  \{"name": "chip", "quantity": 1, "points": [[0, 0], [9.9, 0], [9.9, 9.9], [0, 9.9]]},
-  \{"name": "slab", "quantity": 1, "points": [[0, 0], [10, 0], [10, 10], [0, 10]]}
-  """
+const chip_and_slab: List<Text> = [square("chip", 1, side: 9.9), square("slab", 1)]
 
 test "a loose copy gives way to a larger motif" with scenarios {
   with_tool(() => {
-    write_file("design.json", design_of(11, 11, "straight", chip_and_slab))
+    write_design(11.0, 11.0, chip_and_slab)
     write_layout([`{"motif": "chip", "x": 5, "y": 5}`])
     stdout = """
       From the layout: 0 pinned, 0 loose, 1 set aside.
@@ -357,7 +337,7 @@ test "a loose copy gives way to a larger motif" with scenarios {
 
 test "a pinned copy keeps its room from a larger motif" with scenarios {
   with_tool(() => {
-    write_file("design.json", design_of(11, 11, "straight", chip_and_slab))
+    write_design(11.0, 11.0, chip_and_slab)
     write_layout([`{"motif": "chip", "x": 5, "y": 5, "pinned": true}`])
     stdout = """
       From the layout: 1 pinned, 0 loose, 0 set aside.
@@ -374,7 +354,7 @@ test "a pinned copy keeps its room from a larger motif" with scenarios {
 
 test "a tile that's all pinned is checked, and left as it is" with scenarios {
   with_tool(() => {
-    write_file("design.json", design_of(40, 20, "straight", chips(2)))
+    write_design(40.0, 20.0, [square("chip", 2, "0, 180")])
     write_layout([
       `{"motif": "chip", "x": 10, "y": 10, "rotation": 0, "pinned": true}`,
       `{"motif": "chip", "x": 22, "y": 10, "rotation": 180, "pinned": true}`,
@@ -408,12 +388,10 @@ test "a tile that's all pinned is checked, and left as it is" with scenarios {
 }
 
 test "a position is a copy's center of area, about which it's turned clockwise" with scenarios {
-  motifs = """
-    \{"name": "sail", "quantity": 1, "points": [[0, 0], [30, 0], [0, 30]], "rotations": [0, 90]},
-    \{"name": "dot", "quantity": 2, "points": [[0, 0], [2, 0], [2, 2], [0, 2]]}
-    """
+  sail =
+    `{"name": "sail", "quantity": 1, "points": [[0, 0], [30, 0], [0, 30]], "rotations": [0, 90]}`
   with_tool(() => {
-    write_file("design.json", design_of(100, 100, "straight", motifs))
+    write_design(100.0, 100.0, [sail, square("dot", 2, side: 2.0)])
     write_layout([
       `{"motif": "sail", "x": 50, "y": 50, "rotation": 90, "pinned": true}`,
       `{"motif": "dot", "x": 62, "y": 55, "pinned": true}`,
@@ -436,7 +414,7 @@ test "a layout that's refused exits with 2, and changes no file" with scenarios 
     ("", "missing.json", "no such file or folder"),
   )
   with_tool(() => {
-    write_file("design.json", design_of(40, 40, "half-drop", chips(2)))
+    write_design(40.0, 40.0, [square("chip", 2, "0, 180")], "half-drop")
     write_layout([`{"motif": "chip", "x": 3, "y": 10, "pinned": true}`, second])
     expect run_command("design.json out --tries 0").exit_code == 0
     before = files_in("out")
@@ -489,22 +467,9 @@ test "whatever fails, a run leaves the layout that it goes on from whole, old or
   })
 }
 
-// A 10 mm square. `balanced` is the field's JSON.
-fn block(name: Str, quantity: Int, rotations: Str, balanced: Str = "true") -> Text {
-  """
-    \{"name": "{name}", "quantity": {quantity}, "rotations": [{rotations}], "balanced": {balanced},
-      "points": [[0, 0], [10, 0], [10, 10], [0, 10]]}
-    """
-}
-
-// The tile has room for two blocks, side by side.
-fn strip_of(motifs: Str) -> Text {
-  design_of(22, 11, "straight", motifs).replace(`"width": 22`, `"width": 22.2`)
-}
-
 test "a balanced motif's rotations are counted under the table" with scenarios {
   with_tool(() => {
-    write_file("design.json", strip_of(block("chip", 2, "0, 180")))
+    write_design(22.2, 11.0, [square("chip", 2, "0, 180", balanced: "true")])
     stdout = """
       Motif  Requested  Placed  Unplaced
       chip           2       2         0
@@ -518,7 +483,7 @@ test "a balanced motif's rotations are counted under the table" with scenarios {
 
 test "a design is refused if `balanced` isn't true or false" with scenarios {
   with_tool(() => {
-    write_file("design.json", strip_of(block("chip", 2, "0, 180", `"yes"`)))
+    write_design(22.2, 11.0, [square("chip", 2, "0, 180", balanced: `"yes"`)])
     run = run_command("design.json out")
     expect run.exit_code == 2 and run.stderr.contains("balanced")
     expect read_file("out/tile.svg") is none
@@ -527,7 +492,7 @@ test "a design is refused if `balanced` isn't true or false" with scenarios {
 
 test "a saved print is balanced by turning copies, and then stays as it is" with scenarios {
   with_tool(() => {
-    write_file("design.json", design_of(22, 22, "straight", block("chip", 4, "0, 180")))
+    write_design(22.0, 22.0, [square("chip", 4, "0, 180", balanced: "true")])
     write_layout([
       `{"motif": "chip", "x": 5, "y": 5, "rotation": 0}`,
       `{"motif": "chip", "x": 16, "y": 5, "rotation": 0}`,
@@ -570,7 +535,7 @@ test "a saved print is balanced by turning copies, and then stays as it is" with
 
 test "turned copies are listed among those that were set aside, in file order" with scenarios {
   with_tool(() => {
-    write_file("design.json", design_of(22, 22, "straight", block("chip", 4, "90, 0, 180, -180")))
+    write_design(22.0, 22.0, [square("chip", 4, "90, 0, 180, -180", balanced: "true")])
     write_layout([
       `{"motif": "chip", "x": 5, "y": 5, "rotation": 180}`,
       `{"motif": "chip", "x": 16, "y": 5, "rotation": -180}`,
@@ -599,7 +564,7 @@ test "turned copies are listed among those that were set aside, in file order" w
 
 test "a copy that a layout lacks is tossed in at the rotation that's left" with scenarios {
   with_tool(() => {
-    write_file("design.json", strip_of(block("chip", 2, "180, 270")))
+    write_design(22.2, 11.0, [square("chip", 2, "180, 270", balanced: "true")])
     write_layout([`{"motif": "chip", "x": 5, "y": 5, "rotation": 270}`])
     stdout = """
       From the layout: 0 pinned, 1 loose, 0 set aside.
@@ -616,12 +581,12 @@ test "a copy that a layout lacks is tossed in at the rotation that's left" with 
 
 test "only balanced motifs are turned and have a line, in the design's order" with scenarios {
   motifs = [
-    block("slab", 2, "0, 180", "false"),
-    block("fern", 0, "0, 22.5"),
-    block("chip", 2, "0, 90, 180, 270"),
+    square("slab", 2, "0, 180", balanced: "false"),
+    square("fern", 0, "0, 22.5", balanced: "true"),
+    square("chip", 2, "0, 90, 180, 270", balanced: "true"),
   ]
   with_tool(() => {
-    write_file("design.json", design_of(22, 22, "straight", motifs.join(", ")))
+    write_design(22.0, 22.0, motifs)
     write_layout([
       `{"motif": "chip", "x": 5, "y": 5, "rotation": 180}`,
       `{"motif": "slab", "x": 16, "y": 5, "rotation": 180}`,
@@ -648,7 +613,7 @@ test "only balanced motifs are turned and have a line, in the design's order" wi
 test "a pin is never turned, so one whose rotation is full refuses the run" with scenarios {
   (quantity, reason) = each((2, "rotation is full"), (1, "over the quantity"))
   with_tool(() => {
-    write_file("design.json", design_of(22, 22, "straight", block("chip", quantity, "0, 180")))
+    write_design(22.0, 22.0, [square("chip", quantity, "0, 180", balanced: "true")])
     expect run_command("design.json out --tries 0").exit_code == 0
     before = files_in("out")
     write_layout([
@@ -664,7 +629,7 @@ test "a pin is never turned, so one whose rotation is full refuses the run" with
 test "a run without --from is refused if its folder has pins, and says how to go on"
     with scenarios {
   with_tool(() => {
-    write_file("design.json", design_of(22, 22, "straight", block("chip", 4, "0", "false")))
+    write_design(22.0, 22.0, [square("chip", 4, "0", balanced: "false")])
     pinned = """
       \{"copies": [
         \{"motif": "chip", "x": 5, "y": 5, "rotation": 0, "pinned": false},
@@ -711,7 +676,7 @@ test "a run without --from keeps any valid layout that has a pin, and replaces a
   is_valid = rng.chance(0.7)
   text: Text = if is_valid { whole } else { whole[..rng.below(whole.size)] }
   with_tool(() => {
-    write_file("design.json", lone_chip.replace("OTHERS", ""))
+    write_design(11.0, 11.0, [square("chip", 1)])
     write_file("out/layout.json", text)
     run = run_command("design.json out")
     if is_valid and has_pin {
@@ -773,7 +738,7 @@ test "a run with --from replaces the folder's pins with its own layout's" with s
 test "the copies that are turned in a half-drop are the last, by distance across the seams"
     with scenarios {
   with_tool(() => {
-    write_file("design.json", design_of(22, 22, "half-drop", block("chip", 4, "0, 180")))
+    write_design(22.0, 22.0, [square("chip", 4, "0, 180", balanced: "true")], "half-drop")
     write_layout([
       `{"motif": "chip", "x": 5, "y": 5}`,
       `{"motif": "chip", "x": 5, "y": 16}`,
@@ -798,7 +763,7 @@ test "the copies that are turned in a half-drop are the last, by distance across
 
 test "a pin doesn't count in how far apart the loose copies are" with scenarios {
   with_tool(() => {
-    write_file("design.json", design_of(22, 22, "straight", block("chip", 4, "0, 90, 180, 270")))
+    write_design(22.0, 22.0, [square("chip", 4, "0, 90, 180, 270", balanced: "true")])
     write_layout([
       `{"motif": "chip", "x": 5, "y": 5}`,
       `{"motif": "chip", "x": 16, "y": 5, "pinned": true}`,
@@ -827,15 +792,7 @@ test "squares that are exactly the clearance apart stay however they're turned, 
   (x, exit_code, stderr) =
     each(("31.75", 0, ""), ("31.749", 2, "toss: mine.json: Copy 3 (chip): no room\n"))
   with_tool(() => {
-    write_file(
-      "design.json",
-      """
-        \{"tile": \{"width": 50.8, "height": 12.7, "repeat": "straight"}, "clearance": 3.175, "motifs": [
-          \{"name": "chip", "quantity": 4, "rotations": [0, 90, 180, 270],
-            "points": [[0, 0], [9.525, 0], [9.525, 9.525], [0, 9.525]]}
-        ]}
-        """,
-    )
+    write_design(50.8, 12.7, [square("chip", 4, "0, 90, 180, 270", side: 9.525)], clearance: 3.175)
     write_layout([
       `{"motif": "chip", "x": 6.35, "y": 6.35, "rotation": 0, "pinned": true}`,
       `{"motif": "chip", "x": 19.05, "y": 6.35, "rotation": 90, "pinned": true}`,
