@@ -244,6 +244,29 @@ test "a disk that fills up doesn't leave a new tile beside the old preview" with
   })
 }
 
+// Writes a layout of the sample design.
+fn write_pinned_dart() {
+  write_layout([`{"motif": "dart", "x": 50, "y": 40, "pinned": true}`])
+}
+
+fn save_pinned_print(folder: Str) {
+  write_pinned_dart()
+  expect run_command("design.json {folder} --from mine.json --tries 0").exit_code == 0
+}
+
+// Runs into out/ while anything may fail. That starts with the same files as old/, and new/ has
+// what the run saves if nothing fails.
+fn expect_old_or_new_after_faults(options: Str) {
+  run = simulate(() => run_command("design.json out {options}"))
+  (before, after, left) = (files_in("old"), files_in("new"), files_in("out"))
+  expect before.layout != after.layout
+  expect left.tile == before.tile or left.tile == after.tile
+  expect left.layout == before.layout or left.layout == after.layout
+  expect left == before or left == after or not left.preview.contains("<polygon")
+  expect left == after or run.exit_code != 0
+  expect left == before or run.exit_code != 2
+}
+
 test "whatever fails, a preview that shows any motif is of the tile and layout beside it"
     with scenarios {
   with_tool(() => {
@@ -251,12 +274,7 @@ test "whatever fails, a preview that shows any motif is of the tile and layout b
       expect run_command("design.json {rest} --tries 0").exit_code == 0
     }
 
-    run = simulate(() => run_command("design.json out --seed 2 --tries 0"))
-    (before, after, left) = (files_in("old"), files_in("new"), files_in("out"))
-    expect left.tile == before.tile or left.tile == after.tile
-    expect left.layout == before.layout or left.layout == after.layout
-    expect left == before or left == after or not left.preview.contains("<polygon")
-    expect left == after or run.exit_code != 0
+    expect_old_or_new_after_faults("--seed 2 --tries 0")
   })
 }
 
@@ -437,7 +455,7 @@ test "a picture never overwrites the layout that the run starts from" with scena
 test "a run that goes on from the folder's layout doesn't undo another run's pin" with scenarios {
   with_tool(() => {
     expect run_command("design.json out --tries 0").exit_code == 0
-    write_layout([`{"motif": "dart", "x": 50, "y": 40, "pinned": true}`])
+    write_pinned_dart()
     check_concurrent(
       "design.json out --from out/layout.json --tries 0",
       "design.json out --from mine.json --tries 0",
@@ -448,22 +466,10 @@ test "a run that goes on from the folder's layout doesn't undo another run's pin
 test "whatever fails, a run leaves the layout that it goes on from whole, old or new"
     with scenarios {
   with_tool(() => {
-    write_layout([`{"motif": "dart", "x": 50, "y": 40, "pinned": true}`])
-    for rest in [
-      "old --from mine.json --tries 0",
-      "out --from mine.json --tries 0",
-      "new --from old/layout.json --tries 20",
-    ] {
-      expect run_command("design.json {rest}").exit_code == 0
-    }
-
-    run = simulate(() => run_command("design.json out --from out/layout.json --tries 20"))
-    (before, after, left) = (files_in("old"), files_in("new"), files_in("out"))
-    expect before.layout != after.layout
-    expect left.layout == before.layout or left.layout == after.layout
-    expect left == before or left == after or not left.preview.contains("<polygon")
-    expect left == after or run.exit_code != 0
-    expect left == before or run.exit_code != 2
+    save_pinned_print("old")
+    save_pinned_print("out")
+    expect run_command("design.json new --from old/layout.json --tries 20").exit_code == 0
+    expect_old_or_new_after_faults("--from out/layout.json --tries 20")
   })
 }
 
@@ -688,15 +694,9 @@ test "a run without --from keeps any valid layout that has a pin, and replaces a
   })
 }
 
-// Leaves a print that has a pin in out/.
-fn save_pinned_print() {
-  write_layout([`{"motif": "dart", "x": 50, "y": 40, "pinned": true}`])
-  expect run_command("design.json out --from mine.json --tries 0").exit_code == 0
-}
-
 test "whatever fails, a run without --from changes no file beside a pin" with scenarios {
   with_tool(() => {
-    save_pinned_print()
+    save_pinned_print("out")
     before = files_in("out")
     run = simulate(() => run_command("design.json out --tries 0"))
     expect run.exit_code != 0 and files_in("out") == before
@@ -706,7 +706,7 @@ test "whatever fails, a run without --from changes no file beside a pin" with sc
 test "a layout.json that can't be read may have pins, so a run without --from changes no file"
     with scenarios {
   with_tool(() => {
-    save_pinned_print()
+    save_pinned_print("out")
     before = files_in("out")
     main_host().edit_disk(disk => { disk.denied = ["out/layout.json"] })
     expect run_command("design.json out --tries 0").exit_code == 3
@@ -717,7 +717,7 @@ test "a layout.json that can't be read may have pins, so a run without --from ch
 
 test "a run without --from doesn't drop the pins that another run is going on from" with scenarios {
   with_tool(() => {
-    save_pinned_print()
+    save_pinned_print("out")
     check_concurrent(
       "design.json out --from out/layout.json --tries 20",
       "design.json out --tries 0",
@@ -728,7 +728,7 @@ test "a run without --from doesn't drop the pins that another run is going on fr
 
 test "a run with --from replaces the folder's pins with its own layout's" with scenarios {
   with_tool(() => {
-    save_pinned_print()
+    save_pinned_print("out")
     write_layout([])
     expect run_command("design.json out --from mine.json --tries 0").exit_code == 0
     expect not saved("out/layout.json").contains(`"pinned": true`)
