@@ -47,7 +47,7 @@ pub fn write_layout(copies: [Str]) {
 }
 
 // The report, after its counts, on a print that was tossed with no flaws.
-pub fn flawless(hole: Str, lane_length: Str) -> Text {
+pub fn flawless(hole: Str, lane_length: Str, lane_width: Str = "1.4") -> Text {
   """
     Flaws             Tossed  Repaired
     Holes                  0         0
@@ -57,7 +57,7 @@ pub fn flawless(hole: Str, lane_length: Str) -> Text {
     Flaw score             0         0
 
     Kept 0 of 0 repairs tried.
-    A hole is over {hole} mm across. A lane is 1.4 mm wide and over {lane_length} mm long.
+    A hole is over {hole} mm across. A lane is {lane_width} mm wide and over {lane_length} mm long.
 
     No flaws remain.
 
@@ -121,6 +121,19 @@ test "it reports the limits, which motifs with no copy placed don't affect" with
       {rows}chip           1       1         0
 
       {flawless("4.1", "23.9")}
+      """
+    expect run_command("design.json out") == CommandResult { exit_code: 0, stdout }
+  })
+}
+
+test "a wide clearance widens the limit for lanes, and isn't marked as one" with scenarios {
+  with_tool(() => {
+    write_design(20.0, 20.0, [square("chip", 1)], clearance: 10.0)
+    stdout = """
+      Motif  Requested  Placed  Unplaced
+      chip           1       1         0
+
+      {flawless("16.7", "44.9", lane_width: "11")}
       """
     expect run_command("design.json out") == CommandResult { exit_code: 0, stdout }
   })

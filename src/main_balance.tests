@@ -114,6 +114,42 @@ test "turned copies are listed among those that were set aside, in file order" w
   })
 }
 
+test "a copy that has no room once it's turned is set aside" with scenarios {
+  slab = """
+    \{"name": "slab", "quantity": 2, "rotations": [0, 90], "balanced": true,
+      "points": [[0, 0], [10, 0], [10, 9.9], [0, 9.9]]}
+    """
+  with_tool(() => {
+    write_design(22.0, 10.9, [slab])
+    write_layout([`{"motif": "slab", "x": 5, "y": 5}`, `{"motif": "slab", "x": 16, "y": 5}`])
+    stdout = """
+      From the layout: 0 pinned, 1 loose, 1 set aside.
+      Copy 2 (slab): no room
+
+      Motif  Requested  Placed  Unplaced
+      slab           2       1         1
+      Rotations of slab: 1 at 0, 0 at 90
+
+      Flaws             Tossed  Repaired
+      Holes                  1         1
+      Empty lanes            1         1
+      Clumps of twins        0         0
+      Stripes of twins       0         0
+      Flaw score           974       974
+
+      Kept 0 of 0 repairs tried.
+      A hole is over 10.5 mm across. A lane is 3.5 mm wide and over 40.8 mm long.
+
+      Remaining flaws, by score:
+         955  endless lane, vertical, from (18.6, 0)
+          19  hole 11 mm across at (16.5, 0)
+
+      """
+    expect run_command("design.json out --from mine.json --tries 0")
+      == CommandResult { exit_code: 0, stdout }
+  })
+}
+
 test "only balanced motifs are turned and have a line, in the design's order" with scenarios {
   motifs = [
     square("slab", 2, "0, 180", balanced: "false"),
@@ -210,5 +246,23 @@ test "a pin is never turned, so one whose rotation is full refuses the run" with
     expect run_command("design.json out --from mine.json")
       == CommandResult { exit_code: 2, stderr: "toss: mine.json: Copy 2 (chip): {reason}\n" }
     expect files_in("out") == before
+  })
+}
+
+test "a refused pin has its number in the file, though pins are taken first" with scenarios {
+  with_tool(() => {
+    write_design(22.0, 22.0, [square("chip", 4, "0, 180", balanced: "true")])
+    write_layout([
+      `{"motif": "chip", "x": 5, "y": 16}`,
+      `{"motif": "chip", "x": 5, "y": 5, "rotation": 180, "pinned": true}`,
+      `{"motif": "chip", "x": 16, "y": 5, "rotation": -180, "pinned": true}`,
+      `{"motif": "chip", "x": 16, "y": 16, "rotation": 180, "pinned": true}`,
+    ])
+    expect run_command("design.json out --from mine.json") == CommandResult {
+      exit_code: 2,
+      stderr: "toss: mine.json: Copy 4 (chip): rotation is full\n",
+    }
+
+    expect read_file("out/layout.json") is none
   })
 }

@@ -3,6 +3,7 @@ import random
 import server/scenarios {
   CommandResult, check_concurrent, main_host, read_file, run_command, write_file,
 }
+import ./layout_file
 import ./main { files_in, flawless, sample, saved, square, with_tool, write_design, write_layout }
 
 const outputs: List<Text> = ["tile.svg", "layout.json", "preview.svg"]
@@ -17,24 +18,44 @@ fn save_pinned_print(folder: Str) {
   expect run_command("design.json {folder} --from mine.json --tries 0").exit_code == 0
 }
 
+// Puts one file in a folder. The run is refused with this message, and leaves just that file there.
+fn expect_refused(arguments: Str, folder: Str, name: Str, text: Str, message: Str) {
+  write_file("{folder}/{name}", text)
+  expect run_command(arguments) == CommandResult { exit_code: 2, stderr: "toss: {message}\n" }
+  expect saved("{folder}/{name}") == text
+  expect outputs.all(other => other == name or read_file("{folder}/{other}") is none)
+}
+
 test "the design is never overwritten" with scenarios {
   name = each(outputs)
+  (folder, path) = each((".", "{name}"), ("out", "out/{name}"))
   with_tool(() => {
-    write_file(name, sample)
-    expect run_command("{name} .")
-      == CommandResult { exit_code: 2, stderr: "toss: {name} would overwrite the design\n" }
-    expect saved(name) == sample
-    expect outputs.all(other => other == name or read_file(other) is none)
+    expect_refused("{path} {folder}", folder, name, sample, "{name} would overwrite the design")
   })
 }
 
 test "a picture never overwrites the layout that the run starts from" with scenarios {
   name = each("tile.svg", "preview.svg")
+  (folder, path) = each((".", "{name}"), ("out", "out/{name}"))
+  layout = each(`{"copies": []}`, `{"copies": [{"motif": "chip", "x": 5, "y": 5}]}`)
   with_tool(() => {
-    write_file(name, `{"copies": []}`)
-    expect run_command("design.json . --from {name} --tries 0")
-      == CommandResult { exit_code: 2, stderr: "toss: {name} would overwrite the layout\n" }
-    expect saved(name) == `{"copies": []}`
+    write_design(11.0, 11.0, [square("chip", 1)])
+    message = "{name} would overwrite the layout"
+    expect_refused("design.json {folder} --from {path}", folder, name, layout, message)
+  })
+}
+
+test "a pin that can't stay is reported before a picture that would overwrite its layout"
+    with scenarios {
+  with_tool(() => {
+    write_design(11.0, 11.0, [square("chip", 1)])
+    expect_refused(
+      "design.json out --from out/tile.svg",
+      "out",
+      "tile.svg",
+      `{"copies": [{"motif": "chip", "x": 5, "y": 5, "rotation": 90, "pinned": true}]}`,
+      "out/tile.svg: Copy 1 (chip): rotation not allowed",
+    )
   })
 }
 
@@ -68,6 +89,39 @@ test "a run without --from is refused if its folder has pins, and says how to go
       """
     expect run_command("design.json out --from out/layout.json")
       == CommandResult { exit_code: 0, stdout }
+  })
+}
+
+test "a run without --from is refused for a pin of a motif that isn't in the design"
+    with scenarios {
+  with_tool(() => {
+    write_design(11.0, 11.0, [square("chip", 1)])
+    expect_refused(
+      "design.json out",
+      "out",
+      "layout.json",
+      `{"copies": [{"motif": "fern", "x": 5, "y": 5, "pinned": true}]}`,
+      "out/layout.json has pinned copies. To go on from it, add --from out/layout.json",
+    )
+  })
+}
+
+test "a run without --from replaces a layout that has a pin and a typing mistake" with scenarios {
+  with_tool(() => {
+    write_design(11.0, 11.0, [square("chip", 1)])
+    write_file(
+      "out/layout.json",
+      `{"copies": [{"motif": "chip", "x": 5, "y": 5, "pinned": true, "rotaton": 0}]}`,
+    )
+    stdout = """
+      Motif  Requested  Placed  Unplaced
+      chip           1       1         0
+
+      {flawless("4.1", "23.9")}
+      """
+    expect run_command("design.json out") == CommandResult { exit_code: 0, stdout }
+    [copy_left] = layout_file.parse(saved("out/layout.json")) else panic("not one copy")
+    expect copy_left.motif == "chip" and not copy_left.pinned
   })
 }
 
