@@ -1,11 +1,10 @@
 // Starts from a saved layout: decides which of its copies stay, and tosses in what's missing.
 import random { Rng }
 import ./design { Design }
-import ./geometry { Point }
 import ./layout { Layout, Placement }
 import ./layout_file { Entry }
 import ./scatter
-import ./tile { Tile }
+import ./taking_order
 
 pub table Reason       | text: Str {
   not_in_design        | "not in the design"
@@ -66,7 +65,7 @@ pub fn fill_around(design: Design, entries: [Entry], edit rng: Rng) -> (Layout, 
   pinned = layout.placed.size
 
   var stayed = List<(Size, Placement, Bool)>(), set_aside = List<Misfit>()
-  for index in loose_in_order(design, entries) {
+  for index in taking_order.loose_in_order(design, entries) {
     match admit(edit layout, entries[index]) {
       :stays(placement, is_turned) => stayed.push((index, placement, is_turned))
       :cannot_stay(reason) => set_aside.push(misfit(entries, index, reason))
@@ -106,58 +105,6 @@ fn with_pins(design: Design, entries: [Entry]) -> Layout {
   }
 
   layout
-}
-
-// Returns the indexes of the loose copies, in the order of taking. A balanced motif's later copies
-// are the ones that get turned, so its copies trade places to spread those over the tile.
-fn loose_in_order(design: Design, entries: [Entry]) -> List<Size> {
-  var order = loose_by_size(design, entries)
-  for motif in design.motifs {
-    if not motif.is_balanced { continue }
-    twins = order.filter(index => entries[index].motif == motif.name)
-    var spread = farthest_first(design.tile, entries, twins)
-    for edit index in order {
-      if entries[index].motif == motif.name { index = spread.remove(0) }
-    }
-  }
-
-  order
-}
-
-// Each next copy is the one that's farthest from the nearest before it. Ties keep their order.
-fn farthest_first(tile: Tile, entries: [Entry], indexes: [Size]) -> List<Size> {
-  var order = List<Size>()
-  var waiting = indexes.map(index => Waiting { index, at: entries[index].center() })
-  while waiting.find_max_by(each => each.squared_distance) is some(farthest) {
-    next = waiting.remove(farthest)
-    order.push(next.index)
-    for edit each in waiting {
-      step = tile.shortest_step(next.at, each.at)
-      each.squared_distance = min(each.squared_distance, step.dot(step))
-    }
-  }
-
-  order
-}
-
-// The distance is to the nearest copy that's already in the order.
-type Waiting { index: Size, at: Point, squared_distance: Int = Int.max_value() }
-
-// Returns the indexes of the loose copies, largest motif first, and ties in file order.
-fn loose_by_size(design: Design, entries: [Entry]) -> List<Size> {
-  // A motif that isn't in the design takes no room, so it can go anywhere in the order.
-  areas = entries.map(entry => match design.motif_named(entry.motif) {
-    some(motif) => F64(design.motifs[motif].area)
-    none => 0.0
-  })
-
-  var order = List<Size>()
-  for index, entry in entries {
-    if not entry.pinned { order.push(index) }
-  }
-
-  order.sort_by(index => -areas[index])
-  order
 }
 
 fn misfit(entries: [Entry], index: Size, reason: Reason) -> Misfit {

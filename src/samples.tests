@@ -39,6 +39,13 @@ pub fn balanced_squares(quantity: Size, rotations: [F64]) -> Design {
   design
 }
 
+// Two 10 mm squares, and one more square motif for each name and side.
+pub fn squares_and(others: [(Str, Int)], repeat: Repeat = :straight) -> Design {
+  var design = squares(repeat, 2)
+  for (name, side) in others { design.motifs.push(square(name, 1, side)) }
+  design
+}
+
 // How many placed copies of a motif have each of its poses.
 pub fn by_pose(layout: Layout, motif: Size = 0) -> List<Int> {
   List.filled_by(
