@@ -11,7 +11,7 @@ import ./layout_file { InvalidLayout }
 import ./preview
 import ./repair
 import ./report
-import ./resume { Misfit }
+import ./resume { Verdict }
 import ./scatter
 import ./survey { Survey }
 
@@ -140,7 +140,7 @@ fn first_layout(options: Options, wanted: Design, edit rng: Rng) -> (Layout, Tex
     fail Failure.bad_input("{file.text()}: {e.message}")
   }
 
-  (filled, account) = resume.fill_around(wanted, entries, edit rng) catch Misfit(pin) {
+  (filled, account) = resume.fill_around(wanted, entries, edit rng) catch Verdict(pin) {
     fail Failure.bad_input("{file.text()}: {pin.describe()}")
   }
 

@@ -11,10 +11,13 @@ const listed_flaws = 10
 
 // This comes before the summary, in a run that starts from a layout.
 pub fn opening(account: Account) -> Text {
-  var text = "From the layout: {account.pinned} pinned, {account.loose} loose, {account.set_aside.size} set aside.\n"
-  lines = account.set_aside.map(each => (each.number, each.describe()))
-    + account.turned.map(each => (each.number, each.describe()))
-  for (_, line) in lines.sorted() { text += "{line}\n" }
+  set_aside = account.set_aside().size
+  stayed = account.loose.size - set_aside
+  var text = "From the layout: {account.pinned} pinned, {stayed} loose, {set_aside} set aside.\n"
+  for verdict in account.loose {
+    if verdict.fate is not :stays(_) { text += "{verdict.describe()}\n" }
+  }
+
   text + "\n"
 }
 

@@ -14,18 +14,31 @@ pub table Reason       | text: Str {
   no_room              | "no room"
 }
 
-// A copy that can't stay. Copies are numbered from 1, in file order.
-pub data Misfit { number: Int, motif: Text, reason: Reason }
+pub type Fate =
+  | stays(Placement)
+  | turned(Placement, degrees: F64)  // It stays, but its own rotation was full.
+  | cannot_stay(Reason)
 
-pub fn Misfit.describe(self) -> Text { "Copy {@number} ({@motif}): {@reason.text}" }
+// What became of one copy. Copies are numbered from 1, in file order.
+pub data Verdict { number: Int, motif: Text, fate: Fate }
 
-// A loose copy that stayed, but was turned because its own rotation was full.
-pub data Turn { number: Int, motif: Text, degrees: F64 }
+pub fn Verdict.describe(self) -> Text {
+  outcome: Text = match @fate {
+    :stays(_) => "stays"
+    :turned(_, degrees) => "turned to {degrees}"
+    :cannot_stay(reason) => reason.text
+  }
 
-pub fn Turn.describe(self) -> Text { "Copy {@number} ({@motif}): turned to {@degrees}" }
+  "Copy {@number} ({@motif}): {outcome}"
+}
 
-// What became of the file's copies. Those that were set aside are in file order.
-pub data Account { pinned: Int, loose: Int, set_aside: List<Misfit>, turned: List<Turn> = [] }
+// What became of the file's copies. Every pin stayed, and each loose copy has a verdict, in file
+// order.
+pub data Account { pinned: Int, loose: List<Verdict> }
+
+pub fn Account.set_aside(self) -> List<Verdict> {
+  @loose.filter(each => each.fate is :cannot_stay(_))
+}
 
 // The placement is of the entry's motif, where the entry puts it, and turned as the entry turns it.
 spec fn is_as_given(design: Design, placement: Placement, entry: Entry) -> Bool {
@@ -55,7 +68,7 @@ pub spec fn honors_pins(layout: Layout, entries: [Entry]) -> Bool {
   }
 }
 
-// Fails with the first pinned copy that can't stay.
+// Fails with the verdict on the first pinned copy that can't stay.
 pub fn fill_around(design: Design, entries: [Entry], edit rng: Rng) -> (Layout, Account) {
   claim if succeeds {
     identical(result.0.design, design) and honors_pins(result.0, entries)
@@ -63,33 +76,10 @@ pub fn fill_around(design: Design, entries: [Entry], edit rng: Rng) -> (Layout, 
 
   var layout = with_pins(design, entries)
   pinned = layout.placed.size
-
-  var stayed = List<(Size, Placement, Bool)>(), set_aside = List<Misfit>()
-  for index in taking_order.loose_in_order(design, entries) {
-    match admit(edit layout, entries[index]) {
-      :stays(placement, is_turned) => stayed.push((index, placement, is_turned))
-      :cannot_stay(reason) => set_aside.push(misfit(entries, index, reason))
-    }
-  }
-
+  var loose = admit_loose(edit layout, entries)
   scatter.fill(edit layout, edit rng)
-
-  // A copy that gave way can't have landed where it was, since a larger one is there now.
-  var loose = 0, turned = List<Turn>()
-  for (index, placement, is_turned) in stayed {
-    if layout.placed.has(placement) {
-      loose += 1
-      if is_turned {
-        degrees = design.motifs[placement.motif].poses[placement.pose].degrees
-        turned.push(Turn { number: index + 1, motif: entries[index].motif, degrees })
-      }
-    } else {
-      set_aside.push(misfit(entries, index, :no_room))
-    }
-  }
-
-  set_aside.sort_by(each => each.number)
-  (layout, Account { pinned, loose, set_aside, turned })
+  set_aside_displaced(edit loose, layout)
+  (layout, Account { pinned, loose })
 }
 
 fn with_pins(design: Design, entries: [Entry]) -> Layout {
@@ -99,28 +89,52 @@ fn with_pins(design: Design, entries: [Entry]) -> Layout {
 
   var layout = Layout(design)
   for index, entry in entries {
-    if entry.pinned and admit(edit layout, entry) is :cannot_stay(reason) {
-      fail misfit(entries, index, reason)
-    }
+    if not entry.pinned { continue }
+    fate = admit(edit layout, entry)
+    if fate is :cannot_stay(_) { fail verdict_on(entries, index, fate) }
   }
 
   layout
 }
 
-fn misfit(entries: [Entry], index: Size, reason: Reason) -> Misfit {
-  Misfit { number: index + 1, motif: entries[index].motif, reason }
+// Returns the verdicts in file order.
+fn admit_loose(edit layout: Layout, entries: [Entry]) -> List<Verdict> {
+  claim layout.keeps_pins_of(old layout)
+
+  var verdicts = List<Verdict>()
+  for index in taking_order.loose_in_order(layout.design, entries) {
+    verdicts.push(verdict_on(entries, index, admit(edit layout, entries[index])))
+  }
+
+  verdicts.sort_by_int(each => each.number)
+  verdicts
 }
 
-type Verdict = stays(Placement, is_turned: Bool) | cannot_stay(Reason)
+// A copy that gave way in the toss can't have landed where it was, since a larger one is there now.
+fn set_aside_displaced(edit verdicts: [Verdict], tossed: Layout) {
+  for edit verdict in verdicts {
+    has_given_way = match verdict.fate {
+      :stays(placement) | :turned(placement, _) => not tossed.placed.has(placement)
+      :cannot_stay(_) => false
+    }
+
+    if has_given_way { verdict.fate = :cannot_stay(:no_room) }
+  }
+}
+
+fn verdict_on(entries: [Entry], index: Size, fate: Fate) -> Verdict {
+  Verdict { number: index + 1, motif: entries[index].motif, fate }
+}
 
 // Places a copy just as it's given, or turned if it's loose and its rotation is full. Or else it
 // gives the first reason why the copy can't stay.
-fn admit(edit layout: Layout, entry: Entry) -> Verdict {
+fn admit(edit layout: Layout, entry: Entry) -> Fate {
   claim identical(layout.design, (old layout).design)
   claim match result {
-    :stays(placement, is_turned) => layout.placed == (old layout).placed + [placement]
-      and (is_turned or is_as_given(layout.design, placement, entry))
-      and (not is_turned or is_rightly_turned(old layout, placement, entry))
+    :stays(placement) => layout.placed == (old layout).placed + [placement]
+      and is_as_given(layout.design, placement, entry)
+    :turned(placement, _) => layout.placed == (old layout).placed + [placement]
+      and is_rightly_turned(old layout, placement, entry)
     :cannot_stay(_) => identical(layout, old layout)
   }
 
@@ -134,5 +148,7 @@ fn admit(edit layout: Layout, entry: Entry) -> Verdict {
   if is_full and entry.pinned { return :cannot_stay(:rotation_full) }
   pose = if is_full { layout.open_poses(motif)[0] } else { given }
   if not layout.place(motif, pose, entry.center(), entry.pinned) { return :cannot_stay(:no_room) }
-  :stays(layout.placed[layout.placed.size - 1], is_turned: is_full)
+  placement = layout.placed[layout.placed.size - 1]
+  if not is_full { return :stays(placement) }
+  :turned(placement, degrees: layout.design.motifs[motif].poses[pose].degrees)
 }

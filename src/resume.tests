@@ -20,13 +20,15 @@ fn resumed(design: Design, entries: [Entry]) -> (Layout, Account) {
 }
 
 fn set_aside(design: Design, entries: [Entry]) -> List<Text> {
-  resumed(design, entries).1.set_aside.map(each => each.describe())
+  resumed(design, entries).1.set_aside().map(each => each.describe())
 }
+
+fn on_square(number: Int, fate: Fate) -> Verdict { Verdict { number, motif: "square", fate } }
 
 test "copies stay as given, and the rest of the quantities are tossed in" {
   (layout, account) =
     resumed(squares_and([("slab", 30)]), [loose("square", 10.0, 10.5), pinned("slab", 50.0, 50.0)])
-  expect account == Account { pinned: 1, loose: 1, set_aside: [] }
+  expect account == Account { pinned: 1, loose: [on_square(1, :stays(layout.placed[1]))] }
   expect layout.placed[..2] == [
     Placement { motif: 1, pose: 0, at: at_mm(50, 50), is_pinned: true },
     Placement { motif: 0, pose: 0, at: Point(10_000, 10_500) },
@@ -82,7 +84,7 @@ test "the first pinned copy that can't stay refuses the run" {
     pinned("moss", 0.0, 0.0),
   ]
   _ = resumed(squares_and([("slab", 30)]), entries) catch refusal {
-    expect refusal == Misfit { number: 3, motif: entry.motif, reason }
+    expect refusal == Verdict { number: 3, motif: entry.motif, fate: :cannot_stay(reason) }
     return
   }
 
@@ -97,7 +99,7 @@ test "a run's own layout gives the same print, if nothing was unplaced" (seed: u
   for index, count in repaired.unplaced { design.motifs[index].quantity -= count }
 
   (layout, account) = resumed(design, layout_file.parse(layout_file.text(repaired)))
-  expect Set.of(layout.placed) == Set.of(repaired.placed) and account.set_aside.is_empty()
+  expect Set.of(layout.placed) == Set.of(repaired.placed) and account.set_aside().is_empty()
 }
 
 test "copies that give way are set aside in file order, and tossed afresh" {
@@ -111,7 +113,7 @@ test "copies that give way are set aside in file order, and tossed afresh" {
     pinned("square", 25.0, 25.0),
   ]
   (layout, account) = resumed(design, entries)
-  expect account.pinned == 2 and account.loose == 0 and layout.unplaced == [0, 0]
+  expect account.pinned == 2 and account.loose == account.set_aside() and layout.unplaced == [0, 0]
   expect set_aside(design, entries)
     == ["Copy 1 (square): no room", "Copy 2 (fern): not in the design"]
 }
@@ -119,8 +121,8 @@ test "copies that give way are set aside in file order, and tossed afresh" {
 test "a loose copy is turned about its center, and a pin has first call on its rotation" {
   entries: List<Entry> = [loose("square", 10.0, 10.5, 90.0), pinned("square", 50.0, 50.0, 90.0)]
   (layout, account) = resumed(samples.balanced_squares(3, [180.0, 90.0, 0.0]), entries)
-  turn = Turn { number: 1, motif: "square", degrees: 180.0 }
-  expect account == Account { pinned: 1, loose: 1, set_aside: [], turned: [turn] }
+  turn = on_square(1, :turned(layout.placed[1], degrees: 180.0))
+  expect account == Account { pinned: 1, loose: [turn] }
   expect layout.placed[..2] == [
     Placement { motif: 0, pose: 1, at: at_mm(50, 50), is_pinned: true },
     Placement { motif: 0, pose: 0, at: Point(10_000, 10_500) },
@@ -133,9 +135,11 @@ test "a copy with no room in the first open rotation is set aside, and takes no 
     loose("square", 22.0, 10.0),
     loose("square", 50.0, 50.0),
   ]
-  (_, account) = resumed(samples.balanced_squares(3, [0.0, 45.0, 180.0]), entries)
-  expect account.set_aside == [Misfit { number: 2, motif: "square", reason: :no_room }]
-  expect account.turned == [Turn { number: 3, motif: "square", degrees: 45.0 }]
+  (layout, account) = resumed(samples.balanced_squares(3, [0.0, 45.0, 180.0]), entries)
+  expect account.loose == [
+    on_square(2, :cannot_stay(:no_room)),
+    on_square(3, :turned(layout.placed[1], degrees: 45.0)),
+  ]
 }
 
 test "a turned copy that gives way is only reported as set aside" {
@@ -147,8 +151,7 @@ test "a turned copy that gives way is only reported as set aside" {
     pinned("square", 25.0, 25.0, 180.0),
   ]
   (layout, account) = resumed(design, entries)
-  gone = Misfit { number: 1, motif: "square", reason: :no_room }
-  expect account == Account { pinned: 2, loose: 0, set_aside: [gone], turned: [] }
+  expect account == Account { pinned: 2, loose: [on_square(1, :cannot_stay(:no_room))] }
   expect samples.by_pose(layout) == [1, 1, 1]
 }
 
@@ -161,17 +164,17 @@ test "any print can be balanced, and what stays keeps its center" (seed: u32) {
   entries = layout_file.parse(layout_file.text(saved))
   (layout, account) = resumed(design, entries)
   samples.expect_sound(layout)
-  expect account.loose + account.set_aside.size == entries.size
+  expect account.loose.map(each => each.number) == List.filled_by(entries.size, index => index + 1)
   for index, entry in entries {
-    turn = account.turned.first_where(each => each.number == index + 1)
-    if account.set_aside.any(each => each.number == index + 1) {
-      expect turn is none
-      continue
+    turn: F64? = match account.loose[index].fate {
+      :stays(_) => none
+      :turned(_, degrees) => degrees
+      :cannot_stay(_) => continue
     }
 
     kept = layout.placed.first_where(each => each.at == entry.center()) else panic("it moved")
-    expect design.motifs[kept.motif].poses[kept.pose].degrees == (turn?.degrees else entry.rotation)
-    expect turn?.degrees != entry.rotation
+    expect design.motifs[kept.motif].poses[kept.pose].degrees == (turn else entry.rotation)
+    expect turn != entry.rotation
   }
 }
 
@@ -182,7 +185,8 @@ test "a balanced run's own layout gives the same print, with nothing turned" (se
   repaired = repair.improve(Survey.of(scatter.toss(design, edit rng)), 5, edit rng).survey.layout
   (layout, account) = resumed(design, layout_file.parse(layout_file.text(repaired)))
   expect Set.of(layout.placed) == Set.of(repaired.placed)
-  expect account == Account { pinned: 0, loose: design.motifs[0].quantity, set_aside: [] }
+  expect account.pinned == 0 and account.loose.size == design.motifs[0].quantity
+  expect account.loose.all(each => each.fate is :stays(_))
 }
 
 test "balancing a saved print leaves both rotations in every half of the tile" (seed: u32) {
