@@ -50,9 +50,11 @@ fn run(options: Options) {
   }
 
   // Without --from, nothing is saved until layout.json is seen to be no file, to be invalid or to
-  // have no pins.
-  claim never uses io.save except [save]
-  claim before save(_, _, _, _, _) {
+  // have no pins. That's claimed as the folder is made, since the checks after that look at other
+  // files.
+  claim never uses io.save except [OutputFolder.save]
+  claim before OutputFolder.save(_, _, _, _) { OutputFolder.make returned _ }
+  claim before OutputFolder.make(_) {
     options.from is not none
       or (last io.stat returned found and found?.kind != :file)
       or layout_file.parse failed
@@ -85,49 +87,20 @@ fn run(options: Options) {
     fail Failure.bad_input("{options.design.text()}: {e.message}")
   }
 
-  if options.from is none { refuse_if_pinned(options.folder.path()) }
-  early_lock = lock_own_layout(options)
+  folder = OutputFolder.open(options) catch io.Error(e) { fail Failure.write_failed("{e}") }
   var rng = random.new(options.seed)
   (filled, opening) = first_layout(options, wanted, edit rng)
   start = Survey.of(filled)
   outcome = repair.improve(start, options.tries, edit rng)
+  tile_svg = drawing.tile(outcome.survey.layout)
+  layout_text = layout_file.text(outcome.survey.layout)
+  preview_svg = preview.draw(outcome.survey, options.repeats)
   {
-    save(
-      options,
-      early_lock,
-      drawing.tile(outcome.survey.layout),
-      layout_file.text(outcome.survey.layout),
-      preview.draw(outcome.survey, options.repeats),
-    )
+    folder.make()
+    folder.refuse_to_overwrite_inputs(options)
+    folder.save(tile_svg, layout_text, preview_svg)
     io.write_stdout(opening + report.summary(start, outcome))
   } catch io.Error(e) {
-    fail Failure.write_failed("{e}")
-  }
-}
-
-// A layout.json that can't be read may have pins, so that stops the run too.
-fn refuse_if_pinned(folder: Path) {
-  path: Path = "{folder}/layout.json"
-  found = io.stat(path) catch e { fail Failure.write_failed("{e}") }
-  if found?.kind != :file { return }
-  source = io.read(path) catch e { fail Failure.write_failed("{e}") }
-  entries = layout_file.parse(source) catch InvalidLayout(_) { return }
-  if entries.any(entry => entry.pinned) {
-    name = path.display()
-    fail Failure.bad_input("{name} has pinned copies. To go on from it, add --from {name}")
-  }
-}
-
-// A run that goes on from its folder's own layout locks the folder before it reads that. Otherwise
-// it would undo whatever another run saved in the meantime.
-fn lock_own_layout(options: Options) -> io.Lock? {
-  file = try options.from
-  folder = options.folder.path()
-  is_there = io.exists(file.path()) catch e { fail Failure.bad_input("{e}") }
-  {
-    if not is_there or not io.is_within(file.path(), "{folder}/layout.json") { return none }
-    io.lock("{folder}/")
-  } catch e {
     fail Failure.write_failed("{e}")
   }
 }
@@ -147,33 +120,71 @@ fn first_layout(options: Options, wanted: Design, edit rng: Rng) -> (Layout, Tex
   (filled, report.opening(account))
 }
 
-fn save(
-  options: Options,
-  early_lock: io.Lock?,
-  tile_svg: Html,
-  layout_json: Str,
-  preview_svg: Html,
-) {
-  folder = options.folder.path()
-  io.make_folders(folder)
-  for name in ["tile.svg", "layout.json", "preview.svg"] {
-    if io.is_same_file("{folder}/{name}", options.design.path()) {
-      fail Failure.bad_input("{name} would overwrite the design")
-    }
+// Where a run saves its three files. Runs take turns by its lock, which lasts until they've saved.
+type OutputFolder { path: Path, lock: io.Lock? = none }
+
+fn OutputFolder.layout_json(self) -> Path { "{@path}/layout.json" }
+
+// Guards the layout that the folder has now, and changes nothing. The folder needn't exist yet.
+fn OutputFolder.open(options: Options) -> OutputFolder {
+  var folder = OutputFolder { path: options.folder.path() }
+  match options.from {
+    none => folder.refuse_if_pinned()
+    // A run that goes on from the folder's own layout takes its turn before it reads that.
+    // Otherwise it would undo whatever another run saved in the meantime.
+    some(from) => if folder.is_own_layout(from.path()) { folder.take_turn() }
   }
 
-  for name in ["tile.svg", "preview.svg"] {
-    if options.from is some(file) and io.is_same_file("{folder}/{name}", file.path()) {
-      fail Failure.bad_input("{name} would overwrite the layout")
+  folder
+}
+
+// A layout that can't be read may have pins, so that failure stops the run too.
+fn OutputFolder.refuse_if_pinned(self) {
+  path = @layout_json()
+  if io.stat(path)?.kind != :file { return }
+  entries = layout_file.parse(io.read(path)) catch InvalidLayout(_) { return }
+  if entries.any(entry => entry.pinned) {
+    name = path.display()
+    fail Failure.bad_input("{name} has pinned copies. To go on from it, add --from {name}")
+  }
+}
+
+fn OutputFolder.is_own_layout(self, from: Path) -> Bool {
+  is_there = io.exists(from) catch e { fail Failure.bad_input("{e}") }
+  is_there and io.is_within(from, @layout_json())
+}
+
+// Waits for the lock, unless this run already has it.
+fn OutputFolder.take_turn(edit self) {
+  if @lock is none { @lock = io.lock("{@path}/") }
+}
+
+fn OutputFolder.make(self) { io.make_folders(@path) }
+
+// The folder has to be made first, since a path such as out/new/.. leads nowhere until then.
+fn OutputFolder.refuse_to_overwrite_inputs(self, options: Options) {
+  @refuse_to_overwrite(options.design.path(), "design", ["tile.svg", "layout.json", "preview.svg"])
+  if options.from is some(from) {
+    @refuse_to_overwrite(from.path(), "layout", ["tile.svg", "preview.svg"])
+  }
+}
+
+fn OutputFolder.refuse_to_overwrite(self, input: Path, role: Str, names: [Str]) {
+  for name in names {
+    if io.is_same_file("{@path}/{name}", input) {
+      fail Failure.bad_input("{name} would overwrite the {role}")
     }
   }
+}
+
+fn OutputFolder.save(take self, tile_svg: Html, layout_text: Str, preview_svg: Html) {
+  @take_turn()
 
   // A preview mustn't be left beside another run's tile or layout, wherever this one stops.
-  _lock: io.Lock? = if early_lock is none { io.lock("{folder}/") } else { none }
-  io.save("{folder}/preview.svg", preview.unfinished().text())
-  io.save("{folder}/tile.svg", tile_svg.text())
-  io.save("{folder}/layout.json", layout_json)
-  io.save("{folder}/preview.svg", preview_svg.text())
+  io.save("{@path}/preview.svg", preview.unfinished().text())
+  io.save("{@path}/tile.svg", tile_svg.text())
+  io.save(@layout_json(), layout_text)
+  io.save("{@path}/preview.svg", preview_svg.text())
 }
 
 fn main() -> u8 {
