@@ -1,13 +1,14 @@
 // Proposes a change that might mend a flaw. Whether it's kept is decided in repair.stet.
 import random { Rng }
 import ./flaw { Twins }
-import ./geometry { Point }
+import ./geometry { Bounds, Point }
 import ./layout { Layout, Placement }
 import ./scatter { gives_way }
 import ./survey { Survey }
 
-// A move may push aside any number of copies that are smaller than the mover, and this many others.
-const max_displaced = 3
+// A move may push aside this many copies that are at least as large as the mover, and any number of
+// smaller ones.
+const max_as_large_displaced = 3
 const settling_tries = 40
 
 // Returns the layout after one move, or none if the move found no room or nothing loose.
@@ -76,7 +77,8 @@ fn loose_among(layout: Layout, indexes: [Size]) -> List<Size> {
   indexes.filter(index => not layout.placed[index].is_pinned)
 }
 
-// Makes a move. Loose copies that are in its way shuffle aside, or else take the spot that it left.
+// Makes a move, and finds new room for the loose copies that were in its way. Returns none if the
+// spot can't be cleared, or if the mover or any of those has no room.
 fn apply(take layout: Layout, move: Move, spacing: Int, edit rng: Rng) -> Layout? {
   claim if result is some(changed) { changed.keeps_pins_of(old layout) }
 
@@ -86,33 +88,60 @@ fn apply(take layout: Layout, move: Move, spacing: Int, edit rng: Rng) -> Layout
   }
 
   pose = if rng.chance(0.5) { mover.pose } else { any_pose(layout, mover.motif, edit rng) }
-  var displaced = List<Placement>(), large_displaced = 0
-  while layout.obstacle(mover.motif, pose, move.to) is some(index) {
-    if not gives_way(layout.design, layout.placed[index], mover.motif) { large_displaced += 1 }
-    if large_displaced > max_displaced or layout.placed[index].is_pinned { return none }
-    displaced.push(layout.lift(index))
-  }
-
+  displaced = try clear_spot(edit layout, mover.motif, pose, move.to)
   if not layout.place(mover.motif, pose, move.to) { return none }
-  bounds = mover.outline(layout.design).bounds
-  radius = max(max(-bounds.left, bounds.right), max(-bounds.top, bounds.bottom))
   for each in displaced {
-    is_settled = settle(edit layout, each, each.at, spacing / 2, edit rng)
-      or if gives_way(layout.design, each, mover.motif) {
-        // Small copies cross to the opposite side of the space that's left, so that they fill it
-        // all. A lopsided mover may still cover that spot.
-        opposite = mover.at.plus(layout.design.tile.shortest_step(each.at, move.to))
-        settle(edit layout, each, opposite, spacing, edit rng)
-          or settle(edit layout, each, mover.at, radius + spacing, edit rng)
-      } else {
-        settle(edit layout, each, mover.at, spacing, edit rng)
-      }
-
-    if not is_settled { return none }
+    if not resettle(edit layout, each, mover, move.to, spacing, edit rng) { return none }
   }
 
   layout
 }
+
+// Lifts the copies that are in a mover's way, and returns them. It gives up partway, with none, at
+// a pin or at too many that are as large as the mover.
+fn clear_spot(edit layout: Layout, motif: Size, pose: Size, at: Point) -> List<Placement>? {
+  claim layout.keeps_pins_of(old layout)
+
+  var displaced = List<Placement>(), as_large = 0
+  while layout.obstacle(motif, pose, at) is some(index) {
+    if layout.placed[index].is_pinned { return none }
+    if not gives_way(layout.design, layout.placed[index], motif) { as_large += 1 }
+    if as_large > max_as_large_displaced { return none }
+    displaced.push(layout.lift(index))
+  }
+
+  displaced
+}
+
+// Puts back a copy that was displaced when `mover` went from its own place to `to`. The copy
+// shuffles aside if it can, and otherwise goes to the space that the mover left.
+fn resettle(
+  edit layout: Layout,
+  displaced: Placement,
+  mover: Placement,
+  to: Point,
+  spacing: Int,
+  edit rng: Rng,
+) -> Bool {
+  claim layout.keeps_pins_of(old layout)
+
+  if settle(edit layout, displaced, displaced.at, spacing / 2, edit rng) { return true }
+  is_smaller = gives_way(layout.design, displaced, mover.motif)
+  if not is_smaller {
+    return settle(edit layout, displaced, mover.at, spacing, edit rng)
+  }
+
+  // Small copies cross to the opposite side of the space that's left, so that they fill it all.
+  opposite = mover.at.plus(layout.design.tile.shortest_step(displaced.at, to))
+  if settle(edit layout, displaced, opposite, spacing, edit rng) { return true }
+
+  // A lopsided mover may still cover that spot, so then anywhere in the space will do.
+  reach = box_reach(mover.outline(layout.design).bounds) + spacing
+  settle(edit layout, displaced, mover.at, reach, edit rng)
+}
+
+// How far a box's farthest side is from the origin.
+fn box_reach(box: Bounds) -> Int { max(max(-box.left, box.right), max(-box.top, box.bottom)) }
 
 // Looks for room for a lifted motif, starting at `spot` and working outward.
 fn settle(edit layout: Layout, lifted: Placement, spot: Point, reach: Int, edit rng: Rng) -> Bool {
