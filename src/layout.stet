@@ -303,9 +303,10 @@ pub spec fn is_in_way(design: Design, other: Placement, spot: Placement) -> Bool
   not clears_repeats(design, wrapped, other, false)
 }
 
-// Returns the index of a placed motif that leaves no room for a new one here. A pose that's too
-// large for the tile has none, since lifting others can't help it.
-pub fn Layout.obstacle(self, motif: Size, pose: Size, at: Point) -> Int? {
+// Returns the index of a copy to lift, to make room for a new one here. It's none if no lifting
+// would help, because nothing is in the way or because the pose is too large for the tile. So none
+// doesn't mean that there's room.
+pub fn Layout.next_to_lift(self, motif: Size, pose: Size, at: Point) -> Int? {
   require motif < @design.motifs.size, pose < @design.motifs[motif].poses.size
   claim if result is some(index) {
     0 <= index < @placed.size and is_in_way(@design, @placed[index], Placement { motif, pose, at })
@@ -316,8 +317,9 @@ pub fn Layout.obstacle(self, motif: Size, pose: Size, at: Point) -> Int? {
   @placed.find_where(other => not is_clear(@design, placement, other, is_itself: false))
 }
 
-// Returns all such motifs, or none for a pose that's too large for the tile.
-pub fn Layout.obstacles(self, motif: Size, pose: Size, at: Point) -> List<Placement>? {
+// Returns the copies that a new one here would have to displace, so the list is empty if there's
+// room. It's none only if the pose is too large for the tile, and so can't go anywhere.
+pub fn Layout.crowd_at(self, motif: Size, pose: Size, at: Point) -> List<Placement>? {
   require motif < @design.motifs.size, pose < @design.motifs[motif].poses.size
 
   placement = Placement { motif, pose, at: @design.tile.wrap(at) }

@@ -43,7 +43,7 @@ test "any slab or stem that dwarfs the tile is refused at once, however often it
   expect layout.place(0, 0, origin)
   for x_mm in 0..5000 {
     expect not layout.place(1, 0, at_mm(x_mm, 0))
-    _ = layout.obstacle(1, 0, at_mm(x_mm, 0))
+    _ = layout.next_to_lift(1, 0, at_mm(x_mm, 0))
   }
 }
 
@@ -54,9 +54,9 @@ test "no more are placed than were asked for" {
 
 test "lifting an obstacle makes room, and counts it as unplaced" {
   var layout = samples.squares_at(:straight, [(1, 10), (50, 50)])
-  expect layout.obstacle(0, 0, at_mm(-1, 10)) == 0
+  expect layout.next_to_lift(0, 0, at_mm(-1, 10)) == 0
   expect layout.lift(0).at == at_mm(1, 10)
-  expect layout.unplaced == [1] and layout.obstacle(0, 0, at_mm(-1, 10)) is none
+  expect layout.unplaced == [1] and layout.next_to_lift(0, 0, at_mm(-1, 10)) is none
   expect not layout.place(0, 0, at_mm(145, 50))
   expect layout.place(0, 0, at_mm(-1, 10))
   expect layout.placed.map(each => each.at) == [at_mm(50, 50), at_mm(99, 10)]

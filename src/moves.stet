@@ -103,7 +103,7 @@ fn clear_spot(edit layout: Layout, motif: Size, pose: Size, at: Point) -> List<P
   claim layout.keeps_pins_of(old layout)
 
   var displaced = List<Placement>(), as_large = 0
-  while layout.obstacle(motif, pose, at) is some(index) {
+  while layout.next_to_lift(motif, pose, at) is some(index) {
     if layout.placed[index].is_pinned { return none }
     if not gives_way(layout.design, layout.placed[index], motif) { as_large += 1 }
     if as_large > max_as_large_displaced { return none }

@@ -88,7 +88,7 @@ fn least_crowded_spot(layout: Layout, motif: Size, edit rng: Rng) -> Placement? 
   for tried in 0..max_misses {
     if best is not none and tried >= spots_compared { break }
     spot = any_spot(design.tile, motif, poses, edit rng)
-    crowd = layout.obstacles(motif, spot.pose, spot.at) else continue
+    crowd = layout.crowd_at(motif, spot.pose, spot.at) else continue
     if not crowd.all(each => gives_way(design, each, motif)) { continue }
     area = crowd.sum(each => F64(design.motifs[each.motif].area))
     if area < least { (best, least) = (spot, area) }
@@ -120,7 +120,7 @@ fn displace(edit layout: Layout, spot: Placement) -> Bool {
   }
 
   var cleared = copy layout
-  while cleared.obstacle(spot.motif, spot.pose, spot.at) is some(index) {
+  while cleared.next_to_lift(spot.motif, spot.pose, spot.at) is some(index) {
     if not gives_way(cleared.design, cleared.placed[index], spot.motif) { return false }
     _ = cleared.lift(index)
   }
