@@ -77,8 +77,7 @@ pub fn Survey.new(take layout: Layout, inspector: Inspector) -> Survey {
 
 pub fn Survey.of(layout: Layout) -> Survey { Survey(layout, Inspector.suited_to(layout)) }
 
-// Surveys another layout of the same design, or returns none if that scores no lower. It reuses the
-// measurements of motifs that stayed put.
+// Surveys another layout of the same design, or returns none if that scores no lower.
 pub fn Survey.bettered_by(self, take layout: Layout) -> Survey? {
   proved require identical(layout.design, @layout.design)
   claim if result is some(better) {
@@ -87,19 +86,33 @@ pub fn Survey.bettered_by(self, take layout: Layout) -> Survey? {
       and better.score < @score
   }
 
-  // Most repairs fail on their twins or their holes alone, which saves measuring the rest.
+  // Most repairs fail on their twins or their holes alone. More flaws can only add to the score, so
+  // it's tested after each kind, which saves finding the rest.
   twin_flaws = @inspector.twin_flaws(layout)
   if total(twin_flaws) >= @score { return none }
 
+  (readings, blocked) = @measurements_of(layout)
+  hole_flaws = @inspector.holes.find(readings)
+  if total(twin_flaws) + total(hole_flaws) >= @score { return none }
+
+  flaws = hole_flaws + @inspector.lanes.find(blocked) + twin_flaws
+  score = total(flaws)
+  if score >= @score { return none }
+  Survey { layout, inspector: @inspector, flaws, score, readings, blocked }
+}
+
+// Measures the copies of another layout, and reuses the measurements of those that stayed put.
+fn Survey.measurements_of(self, layout: Layout) -> (List<List<Reading>>, List<List<Stretch>>) {
+  proved require identical(layout.design, @layout.design)
+  claim result.0.size == layout.placed.size and result.1.size == layout.placed.size
+  claim every index, placement in layout.placed {
+    result.0[index] == @inspector.readings(layout.design, placement)
+      and result.1[index] == @inspector.blocked(layout.design, placement)
+  }
+
   var readings = List<List<Reading>>(), blocked = List<List<Stretch>>()
   for index, placement in layout.placed {
-    known: Int? = if @layout.placed.get(index) == placement {
-      index
-    } else {
-      @layout.placed.find(placement)
-    }
-
-    if known is some(earlier) {
+    if @index_of(placement, likeliest: index) is some(earlier) {
       readings.push(@readings[earlier])
       blocked.push(@blocked[earlier])
     } else {
@@ -108,13 +121,14 @@ pub fn Survey.bettered_by(self, take layout: Layout) -> Survey? {
     }
   }
 
-  hole_flaws = @inspector.holes.find(readings)
-  if total(twin_flaws) + total(hole_flaws) >= @score { return none }
+  (readings, blocked)
+}
 
-  flaws = hole_flaws + @inspector.lanes.find(blocked) + twin_flaws
-  score = total(flaws)
-  if score >= @score { return none }
-  Survey { layout, inspector: @inspector, flaws, score, readings, blocked }
+// A repair leaves most copies at their old indexes, so looking there first saves a search for each.
+// The search is for the few that took a lifted copy's index.
+fn Survey.index_of(self, placement: Placement, likeliest: Size) -> Int? {
+  if @layout.placed.get(likeliest) == placement { return likeliest }
+  @layout.placed.find(placement)
 }
 
 fn total(flaws: [Flaw]) -> Int { flaws.sum(each => each.severity) }
