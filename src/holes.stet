@@ -61,6 +61,7 @@ pub fn Finder.readings(self, outline: Outline, at: Point) -> List<Reading> {
 
 // Takes the readings of every placed motif.
 pub fn Finder.find(self, by_motif: [List<Reading>]) -> List<Flaw> {
+  // Survey needs this to claim that each lane among all its flaws has the gauge's width.
   claim every found in result { found.kind is not :lane(_) }
 
   var room = List.filled(@grid.area(), @reach())

@@ -227,11 +227,14 @@ fn polygons_in(layout: Layout, column: Int, row: Int) -> List<List<Spot>> {
   })
 }
 
+// No sample motif has a radius over 30 mm, so each lies well within this distance of its center.
+const motif_reach = 31_000.0
+
 // The polygons of the bolt that may come within `reach` of a spot.
 pub fn polygons_near(layout: Layout, spot: Spot, reach: F64) -> List<List<Spot>> {
   tile = layout.design.tile
   center = Point.nearest(spot.x, spot.y)
-  margin = Point.nearest(reach + 31_000.0, 0.0).x  // No sample motif has a radius over 30 mm.
+  margin = Point.nearest(reach + motif_reach, 0.0).x
   var near = List<List<Spot>>()
   for column in (center.x - margin).floor_div(tile.width)..=(center.x + margin).floor_div(
     tile.width
@@ -251,7 +254,7 @@ pub fn clash(design: Design, a: Placement, b: Placement) -> Bool {
   expect alone.place(b.motif, b.pose, b.at)
   ours = model.polygon(a.outline(design).points, model.spot(a.at))
   clearance = F64(design.clearance)
-  polygons_near(alone, model.spot(a.at), 31_000.0 + clearance)
+  polygons_near(alone, model.spot(a.at), motif_reach + clearance)
     .any(theirs => model.distance_between(ours, theirs) < clearance)
 }
 
@@ -270,7 +273,7 @@ pub fn expect_sound(layout: Layout) {
 
   clearance = F64(layout.design.clearance)
   for index, ours in polygons_in(layout, 0, 0) {
-    near = polygons_near(layout, model.spot(layout.placed[index].at), 31_000.0 + clearance)
+    near = polygons_near(layout, model.spot(layout.placed[index].at), motif_reach + clearance)
 
     // The only polygon that's too close is the motif itself.
     expect near.count(theirs => model.distance_between(ours, theirs) < clearance - 1e-6) == 1

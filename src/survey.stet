@@ -63,6 +63,7 @@ pub type Survey {
       and @blocked[index] == @inspector.blocked(@layout.design, placement)
   }
   claim @flaws == @inspector.flaws(@layout, @readings, @blocked)
+  // main.run relies on this to claim that every lane on the preview is wider than the clearance.
   claim every found in @flaws { found.suits_lane_width(@inspector.gauge.lane_width) }
   claim @score == @flaws.sum(each => each.severity)
 

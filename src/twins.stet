@@ -10,6 +10,7 @@ const link_severity = 300
 const lineup_severity = 200
 
 pub fn find(layout: Layout, gauge: Gauge, directions: [Direction]) -> List<Flaw> {
+  // Survey needs this to claim that each lane among all its flaws has the gauge's width.
   claim every found in result { found.kind is not :lane(_) }
 
   var flaws = List<Flaw>()
