@@ -17,20 +17,29 @@ pub fn Shape.turned(self, degrees: F64) -> Outline {
   @quarter_turned(quarters.floor_mod(4)).centered().turned(degrees - 90.0 * F64(quarters))
 }
 
-// Rounding may leave a symmetric motif lopsided. So as far as a turn leaves the drawing as it was,
-// the corners only trade places. The result may lie anywhere.
+// Rounding may leave a symmetric motif lopsided. So the part of the turn that leaves the drawing as
+// it was only renumbers the corners, and just the rest moves them. The result may lie anywhere.
 fn Shape.quarter_turned(self, quarters: Int) -> Outline {
+  symmetry = @largest_symmetry(at_most: quarters) else return @outline.turned(90.0 * F64(quarters))
   points = @outline.points
-  for idle in reverse 1..quarters + 1 {
-    steps = points.size * idle / 4
-    for shift in [steps, points.size - steps] {  // An outline may be drawn either way round.
-      if @turns_onto_itself(idle, shift) {
-        return Outline(points[shift..] + points[..shift]).turned(90.0 * F64(quarters - idle))
-      }
+  renumbered = Outline(points[symmetry.shift..] + points[..symmetry.shift])
+  renumbered.turned(90.0 * F64(quarters - symmetry.quarters))
+}
+
+// A turn that leaves the drawing as it was, and moves each corner on by `shift` places.
+type Symmetry { quarters: Int, shift: Int }
+
+// It has to be the largest, or the rest of the turn could still move the corners needlessly.
+fn Shape.largest_symmetry(self, at_most: Int) -> Symmetry? {
+  count = @drawn.size
+  for quarters in reverse 1..at_most + 1 {
+    steps = count * quarters / 4
+    for shift in [steps, count - steps] {  // An outline may be drawn either way round.
+      if @turns_onto_itself(quarters, shift) { return Symmetry { quarters, shift } }
     }
   }
 
-  @outline.turned(90.0 * F64(quarters))
+  none
 }
 
 // Whether a turn brings each drawn corner onto the one that's `shift` places after it.
