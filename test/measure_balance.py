@@ -1,20 +1,13 @@
 #!/usr/bin/env python3
 """Runs the built program on balanced designs, and counts the rotations in what it writes."""
-import json
 import xml.etree.ElementTree as xml
-from pathlib import Path
 
-from measuring import SVG, run, sample
-
-OWN = "--from", "out/layout.json"
+from measuring import SVG
+from running import FROM_OWN_LAYOUT, run, sample, saved_copies
 
 
 def balanced(design):
     return {**design, "motifs": [{**motif, "balanced": True} for motif in design["motifs"]]}
-
-
-def saved():
-    return json.loads(Path("out/layout.json").read_text())["copies"]
 
 
 def check(design, *options):
@@ -22,7 +15,7 @@ def check(design, *options):
     report = run(design, *options)
     groups = xml.parse("out/tile.svg").iterfind(f".//{SVG}g[@data-motif]")
     drawn = [(group.get("data-motif"), float(group.get("data-rotation"))) for group in groups]
-    assert sorted(drawn) == sorted((copy["motif"], copy["rotation"]) for copy in saved())
+    assert sorted(drawn) == sorted((copy["motif"], copy["rotation"]) for copy in saved_copies())
 
     lines = []
     for motif in design["motifs"]:
@@ -37,9 +30,9 @@ def check(design, *options):
 def check_balancing(design):
     """Balances a print that was saved without balance, and checks what's said of each copy."""
     run(design, "--tries", "100")
-    before = saved()
-    report = check(balanced(design), *OWN, "--tries", "0")
-    now = {(copy["motif"], copy["x"], copy["y"]): copy["rotation"] for copy in saved()}
+    before = saved_copies()
+    report = check(balanced(design), *FROM_OWN_LAYOUT, "--tries", "0")
+    now = {(copy["motif"], copy["x"], copy["y"]): copy["rotation"] for copy in saved_copies()}
     lines = []
     for number, copy in enumerate(before, 1):
         degrees = now.get((copy["motif"], copy["x"], copy["y"]))

@@ -4,14 +4,10 @@ import json
 import xml.etree.ElementTree as xml
 from pathlib import Path
 
-from measuring import SVG, centroid, corners, repeat_shift, run, sample
+from measuring import SVG, centroid, corners, repeat_shift
+from running import FROM_OWN_LAYOUT, run, sample, saved_copies
 
 ROUNDING = 0.003  # A motif's center and its turned corners are rounded to micrometers.
-OWN = "--from", "out/layout.json"
-
-
-def saved():
-    return json.loads(Path("out/layout.json").read_text())["copies"]
 
 
 def center(copy):
@@ -25,7 +21,7 @@ def the_print():
 
 def check(design, *options):
     """Returns the report, having found each saved copy in the tile and each pin in the preview."""
-    report, copies, tile = run(design, "--repeats", "3", *options), saved(), design["tile"]
+    report, copies, tile = run(design, "--repeats", "3", *options), saved_copies(), design["tile"]
     names = [motif["name"] for motif in design["motifs"]]
     assert copies == sorted(copies, key=lambda c: (names.index(c["motif"]), c["y"], c["x"]))
 
@@ -57,15 +53,16 @@ def check(design, *options):
 
 
 def check_going_on(design):
-    before = saved(), list(map(xml.tostring, the_print()))
-    check(design, *OWN, "--tries", "0", "--seed", "99")
-    assert (saved(), list(map(xml.tostring, the_print()))) == before, "it isn't the same print"
+    before = saved_copies(), list(map(xml.tostring, the_print()))
+    check(design, *FROM_OWN_LAYOUT, "--tries", "0", "--seed", "99")
+    after = saved_copies(), list(map(xml.tostring, the_print()))
+    assert after == before, "it isn't the same print"
 
 
 def check_one_more(design, most_set_aside):
-    before = saved()
+    before = saved_copies()
     design["motifs"][0]["quantity"] += 1
-    report, after = check(design, *OWN, "--tries", "0"), saved()
+    report, after = check(design, *FROM_OWN_LAYOUT, "--tries", "0"), saved_copies()
     gone = [
         f"Copy {number} ({copy['motif']}): no room"
         for number, copy in enumerate(before, 1)
@@ -82,9 +79,9 @@ for seed in "1", "3", "4":
 
 # A hero on a corner takes its room from the last print, and stays through the repairs.
 hero = {"motif": "blossom", "x": 0, "y": 319.999, "rotation": 18, "pinned": True}
-Path("mine.json").write_text(json.dumps({"copies": saved() + [hero]}))
+Path("mine.json").write_text(json.dumps({"copies": saved_copies() + [hero]}))
 assert "Kept 0 " not in check(sample("meadow"), "--from", "mine.json", "--tries", "2000")
-assert [copy for copy in saved() if copy["pinned"]] == [hero]
+assert [copy for copy in saved_copies() if copy["pinned"]] == [hero]
 check_going_on(sample("meadow"))
 
 # This one is large, with 925 copies. It starts afresh, which the hero's pin would refuse.

@@ -8,8 +8,9 @@ import xml.etree.ElementTree as xml
 from collections import Counter
 
 from measuring import (
-    SVG, centroid, corners, distance_to_side, intrudes, is_inside, repeat_shift, run, sample, sides
+    SVG, centroid, corners, distance_to_side, intrudes, is_inside, repeat_shift, sides
 )
+from running import run, sample
 
 ROUNDING = 0.003  # The ends of a mark are rounded to micrometers.
 REPORT_ROUNDING = 0.051

@@ -2,7 +2,8 @@
 """Runs the built program, and measures the tile that it writes against the design."""
 import xml.etree.ElementTree as xml
 
-from measuring import SVG, corners, intrudes, repeat_shift, run, sample
+from measuring import SVG, corners, intrudes, repeat_shift
+from running import FROM_OWN_LAYOUT, run, sample
 
 
 def check(design, *options):
@@ -65,7 +66,7 @@ changed = sample("meadow")
 changed["clearance"] = 6
 changed["motifs"][0].update(quantity=9, rotations=[0, 18])
 changed["motifs"][2]["quantity"] = 5
-count, _ = check(changed, "--from", "out/layout.json", "--tries", "0")
+count, _ = check(changed, *FROM_OWN_LAYOUT, "--tries", "0")
 assert count == 61, count
 
 # This one is overfull. It holds more than the sample's 37 motifs, but not five times as many.

@@ -1,28 +1,7 @@
-"""Plane geometry and sample designs for the scripts. It shares no code with the program."""
-import json
+"""Plane geometry for the scripts. It shares no code with the program."""
 import math
-import os
-import subprocess
-from pathlib import Path
 
 SVG = "{http://www.w3.org/2000/svg}"
-DESIGNS = Path(__file__).resolve().parent.parent / "designs"
-
-
-def run(design, *options):
-    """Runs the built program, which writes its pictures in out/, and returns its report."""
-    Path("design.json").write_text(json.dumps(design))
-    return subprocess.check_output([os.environ["PROGRAM"], "design.json", "out", *options]).decode()
-
-
-def sample(name, scale=1, copies=1):
-    design = json.loads((DESIGNS / f"{name}.json").read_text())
-    design["tile"]["width"] *= scale
-    design["tile"]["height"] *= scale
-    for motif in design["motifs"]:
-        motif["quantity"] *= copies
-    return design
-
 
 # Points are complex numbers, in millimeters.
 
